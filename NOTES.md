@@ -1,0 +1,16 @@
+# Notes
+
+## Open questions
+- **Which product is "a pure product of vectors"?** It could be the outer one (a blade) or the geometric one (a versor). The package tests for each and factors each.
+- **Which inner product?** Authors disagree. `inner` keeps the part whose grade is the difference of the two grades, scalars included. Both contractions and the scalar product are there under their own names.
+- **Which dual?** Multiplying by the whole space loses information if an axis squares to zero. So `dual` is the complement, which ignores the squares and can always be undone, and `metric_dual` is the other.
+- **How small is "any small dimension"?** Taken as 0 to 64 axes, one for each bit of a word.
+
+## Rules that always hold
+1. Each axis squares to what I declared, and swapping two different axes changes the sign.
+2. With integer scalars, it never matters how I bracket a geometric or an outer product.
+3. The outer product of dependent vectors is zero.
+4. With exact scalars, an inverse that I'm given multiplies back to one, from either side.
+5. With exact scalars, the factors that I'm given are vectors, and rebuild my value.
+6. A reflection or a rotation never changes a length, an angle or a grade.
+7. An integer answer is never wrapped or rounded. If it can't be exact, I'm told.
