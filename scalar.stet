@@ -1,0 +1,102 @@
+// What a multivector needs of its coefficients, and how the usual number types provide it.
+
+pub module
+
+import big { Integer }
+
+// A number type whose multiplication is commutative, and that can divide with a remainder, as
+// integers, fractions, floats and the integers modulo a prime can.
+pub trait Scalar: Owned + Copy + Equal + Shown {
+  // What the arithmetic can fail with. For most types, that's nothing.
+  type Failure
+
+  zero() -> Self uses nothing
+  one() -> Self uses nothing
+  plus(self, other: Self) -> Self fails Self.Failure uses nothing
+  minus(self, other: Self) -> Self fails Self.Failure uses nothing
+  times(self, other: Self) -> Self fails Self.Failure uses nothing
+
+  // Returns the quotient, and a remainder that's smaller than the divisor, which is never zero. A
+  // type that can always divide returns a remainder of zero.
+  divided_by(self, divisor: Self) -> (Self, Self) fails Self.Failure uses nothing
+
+  // Whether this is further from zero than `other`. It picks what to divide by, so a type that
+  // rounds has to provide it.
+  is_larger(self, _other: Self) -> Bool uses nothing { false }
+
+  // Whether this could be just the rounding error of work on numbers as large as `scale`. An exact
+  // type leaves it out.
+  is_negligible(self, _scale: Self) -> Bool uses nothing { self == Self.zero() }
+}
+
+// A result, or a step on the way to it, doesn't fit in an Int.
+pub data Overflow {}
+
+Overflow is Shown {
+  fn text(self) -> LogLine {
+    "a coefficient doesn't fit in an Int, so use big.Integer scalars"
+  }
+}
+
+Int is Scalar {
+  fn zero() -> Int { 0 }
+  fn one() -> Int { 1 }
+  fn plus(self, other: Int) -> Int fails Overflow { @checked_add(other) else fail Overflow {} }
+  fn minus(self, other: Int) -> Int fails Overflow { @checked_sub(other) else fail Overflow {} }
+  fn times(self, other: Int) -> Int fails Overflow { @checked_mul(other) else fail Overflow {} }
+
+  fn divided_by(self, divisor: Int) -> (Int, Int) fails Overflow {
+    if self == Int.min_value() and divisor == -1 { fail Overflow {} }
+    (self / divisor, self % divisor)
+  }
+
+  fn is_larger(self, other: Int) -> Bool { i128(self).abs() > i128(other).abs() }
+}
+
+Integer is Scalar {
+  fn zero() -> Integer { Integer.from_int(0) }
+  fn one() -> Integer { Integer.from_int(1) }
+  fn plus(self, other: Integer) -> Integer { @add(other) }
+  fn minus(self, other: Integer) -> Integer { @sub(other) }
+  fn times(self, other: Integer) -> Integer { @mul(other) }
+
+  fn divided_by(self, divisor: Integer) -> (Integer, Integer) {
+    division = @div_rem_truncated(divisor) else panic("the divisor is never zero")
+    (division.quotient, division.remainder)
+  }
+
+  fn is_larger(self, other: Integer) -> Bool { @magnitude.compare(other.magnitude) > 0 }
+}
+
+// The relative errors that count as rounding. Each leaves about a third of the type's digits for
+// error that has built up in the caller's own work.
+const f64_tolerance = 1e-10
+const f32_tolerance: F32 = 1e-4
+
+F64 is Scalar {
+  fn zero() -> F64 { 0.0 }
+  fn one() -> F64 { 1.0 }
+  fn plus(self, other: F64) -> F64 { self + other }
+  fn minus(self, other: F64) -> F64 { self - other }
+  fn times(self, other: F64) -> F64 { self * other }
+  fn divided_by(self, divisor: F64) -> (F64, F64) { (self / divisor, 0.0) }
+  fn is_larger(self, other: F64) -> Bool { @abs() > other.abs() }
+
+  fn is_negligible(self, scale: F64) -> Bool {
+    @is_finite() and @abs() <= f64_tolerance * scale.abs()
+  }
+}
+
+F32 is Scalar {
+  fn zero() -> F32 { 0.0 }
+  fn one() -> F32 { 1.0 }
+  fn plus(self, other: F32) -> F32 { self + other }
+  fn minus(self, other: F32) -> F32 { self - other }
+  fn times(self, other: F32) -> F32 { self * other }
+  fn divided_by(self, divisor: F32) -> (F32, F32) { (self / divisor, 0.0) }
+  fn is_larger(self, other: F32) -> Bool { @abs() > other.abs() }
+
+  fn is_negligible(self, scale: F32) -> Bool {
+    @is_finite() and @abs() <= f32_tolerance * scale.abs()
+  }
+}
