@@ -29,6 +29,8 @@ pub trait Scalar: Owned + Copy + Equal + Shown {
   is_negligible(self, _scale: Self) -> Bool uses nothing { self == Self.zero() }
 }
 
+pub fn Scalar.negated(self) -> Self fails Self.Failure { Self.zero().minus(self) }
+
 // A result, or a step on the way to it, doesn't fit in an Int.
 pub data Overflow {}
 

@@ -21,6 +21,22 @@ pub fn axis(index: Int) -> Blade {
   u64(1) << index
 }
 
+pub fn first_axes(count: Int) -> Blade {
+  require 0 <= count <= max_axes
+
+  if count == max_axes { u64.max_value() } else { axis(count) - 1 }
+}
+
+// Returns each axis of a blade as a blade of its own, in order.
+pub fn axes_in(blade: Blade) -> List<Blade> {
+  var axes = List<Blade>()
+  for index in 0..blade.bit_width() {
+    if blade & axis(index) != 0 { axes.push(axis(index)) }
+  }
+
+  axes
+}
+
 pub fn grade(blade: Blade) -> Int { blade.count_ones() }
 
 // The product of `left` and `right` is this sign times the blade `left ^ right`.
