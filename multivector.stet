@@ -5,9 +5,9 @@
 
 pub module
 
-part algebra
+part algebra, products
 
-import ./core/basis { Blade, Metric }
+import ./core/basis { Blade, Metric, Product }
 import ./core/terms { Term }
 import ./scalar { Scalar }
 

@@ -2,7 +2,7 @@
 // coefficient of zero, so that equal values have equal lists.
 
 import ../scalar { Scalar }
-import ./basis { Blade }
+import ./basis { Blade, Metric, Product }
 
 pub data Term<S: Scalar> { blade: Blade, coefficient: S }
 
@@ -24,6 +24,27 @@ pub fn add<S: Scalar>(left: [Term<S>], right: [Term<S>]) -> List<Term<S>> fails 
 pub fn subtract<S: Scalar>(left: [Term<S>], right: [Term<S>]) -> List<Term<S>> fails S.Failure {
   var totals = Map.of(left, term => (term.blade, term.coefficient))
   for term in right { subtract_from(edit totals, term.blade, term.coefficient) }
+  in_order(totals)
+}
+
+pub fn multiply<S: Scalar>(
+  product: Product,
+  metric: Metric,
+  left: [Term<S>],
+  right: [Term<S>],
+) -> List<Term<S>> fails S.Failure {
+  var totals = Map<Blade, S>()
+  for a in left {
+    for b in right {
+      sign = basis.sign(product, metric, a.blade, b.blade)
+      if sign > 0 {
+        add_to(edit totals, a.blade ^ b.blade, a.coefficient.times(b.coefficient))
+      } else if sign < 0 {
+        subtract_from(edit totals, a.blade ^ b.blade, a.coefficient.times(b.coefficient))
+      }
+    }
+  }
+
   in_order(totals)
 }
 

@@ -1,0 +1,43 @@
+// The geometric product, and the products that are parts of it.
+
+part of multivector
+
+// The geometric product. For two vectors, it's their inner product plus their outer product.
+pub fn Multivector.times(self, other: Multivector<S>) -> Multivector<S> fails S.Failure {
+  @multiply(:geometric, other)
+}
+
+// The outer or wedge product, which is the oriented area or volume that two values span.
+pub fn Multivector.outer(self, other: Multivector<S>) -> Multivector<S> fails S.Failure {
+  @multiply(:outer, other)
+}
+
+// For parts of grades r and s, this is the part of their geometric product that has grade |r - s|.
+// For two vectors, it's the dot product.
+pub fn Multivector.inner(self, other: Multivector<S>) -> Multivector<S> fails S.Failure {
+  @multiply(:inner, other)
+}
+
+// Like `inner`, but zero where this value's grade is the higher. For two blades, it's what is left
+// of `other` at right angles to this one.
+pub fn Multivector.left_contraction(self, other: Multivector<S>) -> Multivector<S> fails S.Failure {
+  @multiply(:left_contraction, other)
+}
+
+// Like `inner`, but zero where the other value's grade is the higher.
+pub fn Multivector.right_contraction(self, other: Multivector<S>) -> Multivector<S>
+    fails S.Failure {
+  @multiply(:right_contraction, other)
+}
+
+// The scalar part of the geometric product.
+pub fn Multivector.scalar_product(self, other: Multivector<S>) -> S fails S.Failure {
+  @multiply(:scalar, other).scalar_part()
+}
+
+fn Multivector.multiply(self, product: Product, other: Multivector<S>) -> Multivector<S>
+    fails S.Failure {
+  require @algebra == other.algebra
+
+  @algebra.of(terms.multiply(product, @algebra.metric, @terms, other.terms))
+}
