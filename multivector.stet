@@ -5,7 +5,7 @@
 
 pub module
 
-part algebra, products
+part algebra, products, grades
 
 import ./core/basis { Blade, Metric, Product }
 import ./core/terms { Term }

@@ -1,0 +1,44 @@
+// Selecting a value's parts by grade. A scalar has grade 0, a vector 1, an area 2, and so on.
+
+part of multivector
+
+// Returns the part that has this grade, which is zero if there's none.
+pub fn Multivector.grade(self, grade: Int) -> Multivector<S> { @select(found => found == grade) }
+
+// Returns the parts whose grades pass the test.
+pub fn Multivector.select(self, wanted: fn(Int) -> Bool) -> Multivector<S> {
+  @algebra.of(@terms.filter(term => wanted(basis.grade(term.blade))))
+}
+
+pub fn Multivector.even_part(self) -> Multivector<S> { @select(grade => grade % 2 == 0) }
+
+pub fn Multivector.odd_part(self) -> Multivector<S> { @select(grade => grade % 2 == 1) }
+
+// Returns the grades whose parts aren't zero, lowest first.
+pub fn Multivector.grades(self) -> List<Int> {
+  var grades = @terms.map(term => basis.grade(term.blade))
+  grades.sort()
+  grades.dedup()
+  grades
+}
+
+// Reverses the order of the vectors in each product.
+pub fn Multivector.reversed(self) -> Multivector<S> fails S.Failure {
+  @negate_grades(grade => grade % 4 >= 2)
+}
+
+// The grade involution, which negates every vector in each product.
+pub fn Multivector.involuted(self) -> Multivector<S> fails S.Failure {
+  @negate_grades(grade => grade % 2 == 1)
+}
+
+// The Clifford conjugate, which is both reversed and involuted.
+pub fn Multivector.conjugated(self) -> Multivector<S> fails S.Failure {
+  @negate_grades(grade => grade % 4 is 1 | 2)
+}
+
+fn Multivector.negate_grades(self, is_negated: fn(Int) -> Bool) -> Multivector<S> fails S.Failure {
+  @map(term => {
+    if is_negated(basis.grade(term.blade)) { term.coefficient.negated() } else { term.coefficient }
+  })
+}
