@@ -5,7 +5,7 @@
 
 pub module
 
-part algebra, products, grades
+part algebra, products, grades, duals
 
 import ./core/basis { Blade, Metric, Product }
 import ./core/terms { Term }
