@@ -5,7 +5,7 @@
 
 pub module
 
-part algebra, products, grades, duals
+part algebra, products, grades, duals, division, inverse
 
 import ./core/basis { Blade, Metric, Product }
 import ./core/terms { Term }

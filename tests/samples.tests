@@ -65,3 +65,7 @@ pub fn geometric_product<S: Scalar>(
   for factor in factors { product = product.times(factor) }
   product
 }
+
+pub fn is_close(a: Multivector<F64>, b: Multivector<F64>, tolerance: F64) -> Bool {
+  a.minus(b).components().all(component => component.coefficient.abs() <= tolerance)
+}

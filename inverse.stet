@@ -1,0 +1,91 @@
+// Inverses. Two searches propose one, and multiplying it back decides.
+
+part of multivector
+
+// Returns the value that multiplies with this one to give one, or none if there's no such value
+// with coefficients of type S. With floats, a value within rounding error of having none has none.
+pub fn Multivector.inverse(self) -> Multivector<S>? fails S.Failure {
+  if not @is_finite() { return none }
+  candidate = try (@inverse_by_reversal() else @inverse_by_elimination())
+  if @undoes(candidate) and candidate.undoes(self) { candidate } else { none }
+}
+
+fn Multivector.undoes(self, other: Multivector<S>) -> Bool fails S.Failure {
+  error = @times(other).minus(@algebra.one())
+  @is_rounding_error(other, error) and not @is_lost_in_product(other, S.one())
+}
+
+// Whether `error` is no more than rounding could add to the product of this value and `other`.
+fn Multivector.is_rounding_error(self, other: Multivector<S>, error: Multivector<S>) -> Bool
+    fails S.Failure {
+  // Testing for zero first spares exact scalars a product that could overflow.
+  error.is_zero() or error.is_negligible(@largest().times(other.largest()))
+}
+
+// Whether rounding alone could give the product of this value and `other` a scalar part of
+// `amount`. Null axes never reach that part, so a long translation doesn't count against it.
+fn Multivector.is_lost_in_product(self, other: Multivector<S>, amount: S) -> Bool fails S.Failure {
+  amount.is_negligible(@without_null_axes().largest().times(other.without_null_axes().largest()))
+}
+
+fn Multivector.without_null_axes(self) -> Multivector<S> {
+  @algebra.of(@terms.filter(term => term.blade & @algebra.metric.null == 0))
+}
+
+fn Multivector.without_scalar(self) -> Multivector<S> { @select(grade => grade > 0) }
+
+// The quick way, for a value such as a vector that gives a scalar when multiplied by its reverse.
+fn Multivector.inverse_by_reversal(self) -> Multivector<S>? fails S.Failure {
+  cofactor = @reduced().reversed()
+  product = @times(cofactor)
+  if product.without_scalar().is_zero() { cofactor.divided_by(product.scalar_part()) } else { none }
+}
+
+// Terms with a null axis have no say in whether there's an inverse, so this inverts the rest, and
+// brings them back by Newton's method. Each step squares the error, which doubles the number of
+// null axes in its terms until none can be left. For floats, the last step restores lost digits.
+fn Multivector.inverse_by_elimination(self) -> Multivector<S>? fails S.Failure {
+  body = @without_null_axes()
+  multiple = try body.reduced().find_scalar_multiple()
+  unscaled = try multiple.cofactor.divided_by(multiple.product.scalar_part())
+  var inverse = try unscaled.divided_by(body.common_factor())
+  for _ in 0..=basis.grade(@algebra.metric.null).bit_width() {
+    error = @algebra.one().minus(@times(inverse))
+    if error.is_zero() { break }
+    inverse = inverse.plus(inverse.times(error))
+  }
+
+  inverse
+}
+
+// The value that's being inverted, times `cofactor`, is `product`.
+data Multiple<S: Scalar> { cofactor: Multivector<S>, product: Multivector<S> }
+
+// Multiplies this value by polynomials in itself, of rising degree, and cancels blades between the
+// products until only a scalar is left. If nothing is left, the value divides zero, and this
+// returns none. Each pass cancels a new blade, and with n axes, exact scalars need about 2^(n/2) at
+// most.
+fn Multivector.find_scalar_multiple(self) -> Multiple<S>? fails S.Failure {
+  var earlier = List<(Blade, Multiple<S>)>(), cofactor = @algebra.one()
+  loop {
+    var multiple = Multiple { cofactor, product: @times(cofactor) }
+    for (pivot, other) in earlier { multiple = try multiple.cancel(pivot, other) }
+    if multiple.product.is_negligible(multiple.cofactor.largest()) { return none }
+
+    rest = multiple.product.without_scalar()
+    if rest.is_negligible(multiple.product.scalar_part()) { return multiple }
+    earlier.push((rest.largest_term().blade, multiple))
+    cofactor = rest.reduced()
+  }
+}
+
+// Combines two multiples into one whose product lacks the blade `pivot`, without making fractions.
+// Returns none if they cancel altogether.
+fn Multiple.cancel(take self, pivot: Blade, other: Multiple<S>) -> Multiple<S>? fails S.Failure {
+  (mine, theirs) = (@product.at(pivot), other.product.at(pivot))
+  if mine == S.zero() { return self }
+  cofactor = @cofactor.scaled(theirs).minus(other.cofactor.scaled(mine))
+  product = @product.scaled(theirs).minus(other.product.scaled(mine))
+  common = cofactor.common_factor()
+  Multiple { cofactor: try cofactor.divided_by(common), product: try product.divided_by(common) }
+}
