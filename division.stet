@@ -56,3 +56,34 @@ fn Multivector.is_negligible(self, scale: S) -> Bool {
 fn Multivector.is_finite(self) -> Bool fails S.Failure {
   @terms.all(term => term.coefficient.times(S.zero()) == S.zero())
 }
+
+// Whether `error` is no more than rounding could add to the product of this value and `other`. A
+// term's error only comes from terms that have no more null axes between them than it has, so a
+// long translation can't hide a fault in a rotation.
+fn Multivector.is_rounding_error(self, other: Multivector<S>, error: Multivector<S>) -> Bool
+    fails S.Failure {
+  if error.is_zero() { return true }
+  for count in 0..=basis.grade(@algebra.metric.null) {
+    var scale = S.zero()
+    for mine in 0..=count {
+      product =
+        @up_to_null_axes(mine).largest().times(other.up_to_null_axes(count - mine).largest())
+      if product.is_larger(scale) { scale = product }
+    }
+
+    if not error.up_to_null_axes(count).is_negligible(scale) { return false }
+  }
+
+  true
+}
+
+// Whether rounding alone could give the product of this value and `other` a scalar part of
+// `amount`.
+fn Multivector.is_lost_in_product(self, other: Multivector<S>, amount: S) -> Bool fails S.Failure {
+  amount.is_negligible(@up_to_null_axes(0).largest().times(other.up_to_null_axes(0).largest()))
+}
+
+// The terms in which at most `count` of the axes square to zero.
+fn Multivector.up_to_null_axes(self, count: Int) -> Multivector<S> {
+  @algebra.of(@terms.filter(term => basis.grade(term.blade & @algebra.metric.null) <= count))
+}

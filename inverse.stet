@@ -15,23 +15,6 @@ fn Multivector.undoes(self, other: Multivector<S>) -> Bool fails S.Failure {
   @is_rounding_error(other, error) and not @is_lost_in_product(other, S.one())
 }
 
-// Whether `error` is no more than rounding could add to the product of this value and `other`.
-fn Multivector.is_rounding_error(self, other: Multivector<S>, error: Multivector<S>) -> Bool
-    fails S.Failure {
-  // Testing for zero first spares exact scalars a product that could overflow.
-  error.is_zero() or error.is_negligible(@largest().times(other.largest()))
-}
-
-// Whether rounding alone could give the product of this value and `other` a scalar part of
-// `amount`. Null axes never reach that part, so a long translation doesn't count against it.
-fn Multivector.is_lost_in_product(self, other: Multivector<S>, amount: S) -> Bool fails S.Failure {
-  amount.is_negligible(@without_null_axes().largest().times(other.without_null_axes().largest()))
-}
-
-fn Multivector.without_null_axes(self) -> Multivector<S> {
-  @algebra.of(@terms.filter(term => term.blade & @algebra.metric.null == 0))
-}
-
 fn Multivector.without_scalar(self) -> Multivector<S> { @select(grade => grade > 0) }
 
 // The quick way, for a value such as a vector that gives a scalar when multiplied by its reverse.
@@ -45,7 +28,7 @@ fn Multivector.inverse_by_reversal(self) -> Multivector<S>? fails S.Failure {
 // brings them back by Newton's method. Each step squares the error, which doubles the number of
 // null axes in its terms until none can be left. For floats, the last step restores lost digits.
 fn Multivector.inverse_by_elimination(self) -> Multivector<S>? fails S.Failure {
-  body = @without_null_axes()
+  body = @up_to_null_axes(0)
   multiple = try body.reduced().find_scalar_multiple()
   unscaled = try multiple.cofactor.divided_by(multiple.product.scalar_part())
   var inverse = try unscaled.divided_by(body.common_factor())

@@ -5,7 +5,7 @@
 
 pub module
 
-part algebra, products, grades, duals, division, inverse
+part algebra, products, grades, duals, division, inverse, versor
 
 import ./core/basis { Blade, Metric, Product }
 import ./core/terms { Term }
