@@ -79,7 +79,7 @@ pub fn Algebra.vector(self, coordinates: [S]) -> Multivector<S> {
 pub fn Algebra.term(self, coefficient: S, names: [Str]) -> Multivector<S>
     fails AxisError | S.Failure {
   (blade, is_swapped) = @blade_of(names)
-  @of(terms.single(blade, if is_swapped { coefficient.negated() } else { coefficient }))
+  @of(terms.single(blade, coefficient.negated_if(is_swapped)))
 }
 
 // Returns the product of all the axes, which is the unit volume of the whole space.

@@ -52,6 +52,11 @@ fn Multivector.is_negligible(self, scale: S) -> Bool {
   @terms.all(term => term.coefficient.is_negligible(scale))
 }
 
+// With exact scalars, this means that they're equal.
+fn Multivector.is_close_to(self, other: Multivector<S>) -> Bool fails S.Failure {
+  @minus(other).is_negligible(other.largest())
+}
+
 // Zero times an infinity or a NaN isn't zero.
 fn Multivector.is_finite(self) -> Bool fails S.Failure {
   @terms.all(term => term.coefficient.times(S.zero()) == S.zero())

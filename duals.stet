@@ -33,13 +33,10 @@ fn Multivector.complement(self, sign: fn(Blade, Blade) -> Int) -> Multivector<S>
   // Taking complements reverses the order of the blades.
   for term in reverse @terms {
     blade = term.blade ^ whole
-    coefficient = if sign(term.blade, blade) < 0 {
-      term.coefficient.negated()
-    } else {
-      term.coefficient
-    }
-
-    found.push(Term { blade, coefficient })
+    found.push(Term {
+      blade,
+      coefficient: term.coefficient.negated_if(sign(term.blade, blade) < 0),
+    })
   }
 
   @algebra.of(found)

@@ -38,7 +38,5 @@ pub fn Multivector.conjugated(self) -> Multivector<S> fails S.Failure {
 }
 
 fn Multivector.negate_grades(self, is_negated: fn(Int) -> Bool) -> Multivector<S> fails S.Failure {
-  @map(term => {
-    if is_negated(basis.grade(term.blade)) { term.coefficient.negated() } else { term.coefficient }
-  })
+  @map(term => term.coefficient.negated_if(is_negated(basis.grade(term.blade))))
 }

@@ -5,7 +5,7 @@
 
 pub module
 
-part algebra, products, grades, duals, division, inverse, versor
+part algebra, products, grades, duals, division, inverse, versor, outer_factors
 
 import ./core/basis { Blade, Metric, Product }
 import ./core/terms { Term }
@@ -61,8 +61,7 @@ pub fn Multivector.components(self) -> List<Component<S>> {
 // ["x", "y"] does.
 pub fn Multivector.coefficient(self, names: [Str]) -> S fails AxisError | S.Failure {
   (blade, is_swapped) = @algebra.blade_of(names)
-  found = @at(blade)
-  if is_swapped { found.negated() } else { found }
+  @at(blade).negated_if(is_swapped)
 }
 
 pub fn Multivector.scalar_part(self) -> S { @at(0) }

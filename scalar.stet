@@ -31,6 +31,10 @@ pub trait Scalar: Owned + Copy + Equal + Shown {
 
 pub fn Scalar.negated(self) -> Self fails Self.Failure { Self.zero().minus(self) }
 
+internal fn Scalar.negated_if(self, is_negated: Bool) -> Self fails Self.Failure {
+  if is_negated { @negated() } else { self }
+}
+
 // A result, or a step on the way to it, doesn't fit in an Int.
 pub data Overflow {}
 

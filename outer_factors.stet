@@ -1,0 +1,85 @@
+// Blades, which are outer products of vectors. The axes' squares play no part in this.
+
+part of multivector
+
+// A blade as `scale` times the outer product of `vectors`, which needn't be at right angles.
+pub data OuterFactors<S: Scalar> { scale: S, vectors: List<Multivector<S>> }
+
+pub fn OuterFactors.product(self, algebra: Algebra<S>) -> Multivector<S> fails S.Failure {
+  var product = algebra.one()
+  for vector in reverse @vectors { product = vector.outer(product) }
+  product.scaled(@scale)
+}
+
+// Whether this is a scalar times an outer product of any number of vectors.
+pub fn Multivector.is_blade(self) -> Bool fails S.Failure { @outer_factors() is not none }
+
+// Returns one vector for each dimension of a blade, or none if this isn't a blade. A blade of
+// integers always has factors of integers.
+pub fn Multivector.outer_factors(self) -> OuterFactors<S>? fails S.Failure {
+  if @grades().size > 1 or not @is_finite() { return none }
+  pivot = @largest_term()
+  var factors = OuterFactors { scale: S.one(), vectors: try @spanning_vectors(pivot.blade) }
+  unscaled = factors.product(@algebra).at(pivot.blade)
+  factors.scale = pivot.coefficient.divided_by(unscaled).0
+  if factors.product(@algebra).is_close_to(self) { factors } else { none }
+}
+
+// Finds a vector in the blade for each axis of `pivot`, which is one of its terms. Each vector is
+// zero along the pivot's earlier axes, so they're independent.
+fn Multivector.spanning_vectors(self, pivot: Blade) -> List<Multivector<S>>? fails S.Failure {
+  var vectors = List<Multivector<S>>(), rest = @reduced(), later_axes = pivot
+  for axis in basis.axes_in(pivot) {
+    later_axes ^= axis
+    vector = rest.least_along(axis, rest.strip(later_axes)).reduced()
+    if not vector.outer(rest).is_negligible(rest.largest()) { return none }
+
+    // This leaves the product as it is, and keeps integers small.
+    for edit earlier in vectors { earlier = earlier.remainder_along(axis, vector) }
+    vectors.push(vector)
+    rest = rest.strip(axis)
+  }
+
+  vectors
+}
+
+// Takes `axes` off the end of the terms that have them all, and drops the other terms. What that
+// leaves of a blade is a smaller blade that lies in it.
+fn Multivector.strip(self, axes: Blade) -> Multivector<S> fails S.Failure {
+  var found = List<Term<S>>()
+  for term in @terms {
+    if term.blade & axes != axes { continue }
+    blade = term.blade ^ axes
+    found.push(Term {
+      blade,
+      coefficient: term.coefficient.negated_if(basis.outer_sign(blade, axes) < 0),
+    })
+  }
+
+  @algebra.of(found)
+}
+
+// Runs Euclid's algorithm on the blade's vectors, beginning with `first`, to find one whose
+// coordinate on `axis` divides all of theirs. If the scalars can always divide, that's `first`.
+fn Multivector.least_along(self, axis: Blade, take first: Multivector<S>) -> Multivector<S>
+    fails S.Failure {
+  var least = first
+  for term in @terms {
+    if term.blade & axis == 0 or term.coefficient.divided_by(least.at(axis)).1 == S.zero() {
+      continue
+    }
+
+    var other = @strip(term.blade ^ axis)
+    while other.at(axis) != S.zero() {
+      (least, other) = (other, least.remainder_along(axis, other))
+    }
+  }
+
+  least
+}
+
+// Subtracts as many of `step` as fit along `axis`.
+fn Multivector.remainder_along(self, axis: Blade, step: Multivector<S>) -> Multivector<S>
+    fails S.Failure {
+  @minus(step.scaled(@at(axis).divided_by(step.at(axis)).0))
+}
