@@ -5,7 +5,7 @@
 
 pub module
 
-part algebra, products, grades, duals, division, inverse, versor, outer_factors
+part algebra, products, grades, duals, division, inverse, versor, outer_factors, geometric_factors
 
 import ./core/basis { Blade, Metric, Product }
 import ./core/terms { Term }

@@ -19,20 +19,26 @@ pub fn Multivector.is_blade(self) -> Bool fails S.Failure { @outer_factors() is 
 pub fn Multivector.outer_factors(self) -> OuterFactors<S>? fails S.Failure {
   if @grades().size > 1 or not @is_finite() { return none }
   pivot = @largest_term()
-  var factors = OuterFactors { scale: S.one(), vectors: try @spanning_vectors(pivot.blade) }
+  var factors = OuterFactors {
+    scale: S.one(),
+    vectors: try @spanning_vectors(pivot.blade, pivot.coefficient),
+  }
+
   unscaled = factors.product(@algebra).at(pivot.blade)
   factors.scale = pivot.coefficient.divided_by(unscaled).0
   if factors.product(@algebra).is_close_to(self) { factors } else { none }
 }
 
 // Finds a vector in the blade for each axis of `pivot`, which is one of its terms. Each vector is
-// zero along the pivot's earlier axes, so they're independent.
-fn Multivector.spanning_vectors(self, pivot: Blade) -> List<Multivector<S>>? fails S.Failure {
-  var vectors = List<Multivector<S>>(), rest = @reduced(), later_axes = pivot
+// zero along the pivot's earlier axes, so they're independent. Returns none if this is further
+// from a blade than rounding at `scale` explains.
+fn Multivector.spanning_vectors(self, pivot: Blade, scale: S) -> List<Multivector<S>>?
+    fails S.Failure {
+  var vectors = List<Multivector<S>>(), rest = self, later_axes = pivot
   for axis in basis.axes_in(pivot) {
     later_axes ^= axis
     vector = rest.least_along(axis, rest.strip(later_axes)).reduced()
-    if not vector.outer(rest).is_negligible(rest.largest()) { return none }
+    if not vector.outer(rest).is_negligible(scale) { return none }
 
     // This leaves the product as it is, and keeps integers small.
     for edit earlier in vectors { earlier = earlier.remainder_along(axis, vector) }

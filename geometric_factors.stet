@@ -1,0 +1,135 @@
+// Factoring a geometric product of vectors, such as a rotation into its mirrors.
+//
+// The highest part of such a product is a blade. Dividing by any vector in that blade leaves a
+// product of lower grade, and a vector can be divided by unless it's null, which means that it
+// squares to zero. So mirrors are taken off one by one, until all that's left is a scalar or a
+// blade of null vectors, whose outer and geometric products are the same.
+
+part of multivector
+
+// A value as `scale` times the geometric product of `vectors`, over `divisor`. The divisor is one
+// unless the scalars are integers, whose vectors' product may have a common factor to take out.
+pub data GeometricFactors<S: Scalar> { scale: S, divisor: S, vectors: List<Multivector<S>> }
+
+pub fn GeometricFactors.product(self, algebra: Algebra<S>) -> Multivector<S>
+    fails NotWhole | S.Failure {
+  (algebra.product_of(@vectors).divided_by(@divisor) else fail NotWhole {}).scaled(@scale)
+}
+
+// Whether this is a scalar times a geometric product of any number of vectors, null or not.
+pub fn Multivector.is_product_of_vectors(self) -> Bool fails S.Failure {
+  @geometric_factors() is not none
+}
+
+// Returns vectors whose geometric product is this value, or none if it's no such product.
+pub fn Multivector.geometric_factors(self) -> GeometricFactors<S>? fails S.Failure {
+  if not @is_finite() or not @reduced().acts_like_a_product_of_vectors() { return none }
+  factors = try @with_scale(try @find_vectors())
+  rebuilt = factors.product(@algebra) catch NotWhole(_) { return none }
+  if rebuilt.is_close_to(self) { factors } else { none }
+}
+
+// Works out what turns the product of `vectors` into this value.
+fn Multivector.with_scale(self, take vectors: List<Multivector<S>>) -> GeometricFactors<S>?
+    fails S.Failure {
+  pivot = @largest_term()
+  product = @algebra.product_of(vectors)
+  if product.at(pivot.blade) == S.zero() { return none }
+  (scale, remainder) = pivot.coefficient.divided_by(product.at(pivot.blade))
+  if remainder == S.zero() { return GeometricFactors { scale, divisor: S.one(), vectors } }
+
+  whole_scale = pivot.coefficient.divided_by(product.reduced().at(pivot.blade)).0
+  GeometricFactors { scale: whole_scale, divisor: product.common_factor(), vectors }
+}
+
+fn Algebra.product_of(self, vectors: [Multivector<S>]) -> Multivector<S> fails S.Failure {
+  var product = @one()
+  for vector in vectors { product = product.times(vector) }
+  product
+}
+
+// What's still to be factored, and some vectors that span its highest part.
+data Remainder<S: Scalar> { value: Multivector<S>, span: List<Multivector<S>> }
+
+// Finds vectors whose product is a multiple of this value.
+fn Multivector.find_vectors(self) -> List<Multivector<S>>? fails S.Failure {
+  var rest = try Remainder.new(self, @algebra.dimension()), mirrors = List<Multivector<S>>()
+  if rest.is_stuck() {
+    // A mirror from outside raises the grade, but brings in vectors that aren't null.
+    axis = try basis.axes_in(@algebra.whole() ^ @algebra.metric.null).first()
+    mirrors.push(@algebra.unit(axis))
+    rest = try Remainder.new(rest.value.times(mirrors[0]), @algebra.dimension())
+  }
+
+  while best_mirror(rest.span) is some(first_choice) {
+    (mirror, smaller) = try rest.take_off(first_choice)
+    mirrors.push(mirror)
+    rest = smaller
+  }
+
+  rest.span + mirrors.reversed()
+}
+
+// Leaves out the grades above `limit`, and any at the top that are only rounding error. Returns
+// none if the highest part isn't a blade.
+fn Remainder.new(whole: Multivector<S>, limit: Int) -> Remainder<S>? fails S.Failure {
+  value = whole.select(grade => grade <= limit).reduced()
+  grades = value.grades()
+  top = grades.last_where(grade => not value.grade(grade).is_negligible(value.largest()))
+    else return Remainder { value, span: [] }
+  highest = value.grade(top)
+  span = try highest.spanning_vectors(highest.largest_term().blade, value.largest())
+  Remainder { value: value.select(grade => grade <= top), span }
+}
+
+// Whether there's no mirror to take off, though more than a blade is left.
+fn Remainder.is_stuck(self) -> Bool fails S.Failure {
+  lower = @value.select(grade => grade < @span.size)
+  not lower.is_negligible(@value.largest()) and best_mirror(@span) is none
+}
+
+// Takes off `mirror`, or one near it if that would leave the rest stuck. Leaning it toward one of
+// the span's vectors always avoids that, and of three amounts of lean, at most two make it null.
+fn Remainder.take_off(self, mirror: Multivector<S>) -> (Multivector<S>, Remainder<S>)?
+    fails S.Failure {
+  if @without(mirror) is some(rest) { return (mirror, rest) }
+  for lean in @span {
+    for other in [mirror.plus(lean), mirror.minus(lean), mirror.plus(lean).plus(lean)] {
+      if @without(other) is some(rest) { return (other, rest) }
+    }
+  }
+
+  none
+}
+
+// Divides by `mirror`, up to a scalar. Returns none if it's null or leads nowhere.
+fn Remainder.without(self, mirror: Multivector<S>) -> Remainder<S>? fails S.Failure {
+  if mirror.is_null_vector() { return none }
+  rest = try Remainder.new(@value.times(mirror), @span.size - 1)
+  if rest.is_stuck() { none } else { rest }
+}
+
+// Returns a vector in the span that's far from null, or none if they're all null. They are if the
+// given vectors and their sums in pairs are.
+fn best_mirror<S: Scalar>(span: [Multivector<S>]) -> Multivector<S>? fails S.Failure {
+  var choices = copy span, best: Multivector<S>? = none
+  for index, vector in span {
+    for other in span[..index] { choices.push(vector.plus(other)) }
+  }
+
+  for choice in choices {
+    if choice.is_null_vector() { continue }
+    if best is some(held)
+        and not choice.scalar_product(choice).is_larger(held.scalar_product(held)) {
+      continue
+    }
+
+    best = choice
+  }
+
+  best
+}
+
+fn Multivector.is_null_vector(self) -> Bool fails S.Failure {
+  @is_lost_in_product(self, @scalar_product(self))
+}

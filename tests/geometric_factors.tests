@@ -1,0 +1,65 @@
+import big { Integer }
+import multivector { Algebra, Multivector }
+import multivector/fraction { Fraction }
+import multivector/scalar { Scalar }
+import ./modular { Mod5 }
+import ./samples { Coordinates, Signature, Sum }
+
+// Returns how many vectors there were.
+fn expect_factors<S: Scalar>(value: Multivector<S>) -> ignorable Int {
+  factors = value.geometric_factors() else panic("a product has factors")
+  expect factors.vectors.all(vector => vector.grades() == [1]) and factors.divisor != S.zero()
+  product = samples.geometric_product(value.algebra, factors.vectors)
+  expect product.scaled(factors.scale) == value.scaled(factors.divisor)
+  factors.vectors.size
+}
+
+fn product<S: Scalar>(signature: Signature, rows: [Coordinates]) -> Multivector<S> {
+  space = samples.algebra<S>(signature)
+  samples.geometric_product(space, samples.vectors(space, rows))
+}
+
+test "a rotation in space is two mirrors, and a scalar is none" {
+  space = Algebra<Int>.euclidean(["x", "y", "z"])
+  expect expect_factors(space.scalar(4).plus(space.vector([1, 2, 3]).dual())) == 2
+  expect expect_factors(space.scalar(each(0, -3))) == 0
+}
+
+test "every geometric product has exact factors" (signature: Signature, rows: List<Coordinates>) {
+  expect_factors(product<Integer>(signature, rows))
+  expect_factors(product<Fraction>(signature, rows))
+  expect_factors(product<Mod5>(signature, rows))
+}
+
+test "any factors that are returned rebuild the value" (signature: Signature, sum: Sum) {
+  value = samples.value(samples.algebra<Integer>(signature), sum)
+  for part in [value, value.even_part(), value.odd_part()] {
+    if part.is_product_of_vectors() { expect_factors(part) }
+  }
+}
+
+test "a rotation in a plane of null vectors needs four mirrors" {
+  split = samples.with_squares<Int>([:one, :one, :minus_one, :minus_one])
+  null_plane = split.vector([1, 0, 1, 0]).outer(split.vector([0, 1, 0, 1]))
+  expect expect_factors(split.one().plus(null_plane)) == 4 and expect_factors(null_plane) == 2
+
+  flat = samples.with_squares<Int>([:zero, :zero, :one])
+  expect expect_factors(flat.one().plus(flat.term(1, ["a", "b"]))) == 4
+}
+
+test "values that aren't products" {
+  space = samples.with_squares<Int>([:one; 6])
+  expect not space.one().plus(each(space.axis("a"), space.pseudoscalar())).is_product_of_vectors()
+
+  // With no axis to be a mirror, the only products are blades.
+  flat = samples.with_squares<Int>([:zero; 2])
+  expect not flat.one().plus(flat.pseudoscalar()).is_product_of_vectors()
+}
+
+test "rounding doesn't hide a product" (signature: Signature, rows: List<Coordinates>) {
+  for scale in [0.1, 1e-200, 1e200] {
+    value = product<F64>(signature, rows).scaled(scale)
+    factors = value.geometric_factors() else panic("a product has factors")
+    expect samples.is_close(factors.product(value.algebra), value, 1e-7 * scale)
+  }
+}
