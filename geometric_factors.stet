@@ -24,7 +24,24 @@ pub fn Multivector.is_product_of_vectors(self) -> Bool fails S.Failure {
 // Returns vectors whose geometric product is this value, or none if it's no such product.
 pub fn Multivector.geometric_factors(self) -> GeometricFactors<S>? fails S.Failure {
   if not @is_finite() or not @reduced().acts_like_a_product_of_vectors() { return none }
-  factors = try @with_scale(try @find_vectors())
+
+  // The highest part may have only null vectors, or be so small that rounding blurs it. Mirrors
+  // along the axes that the largest term lacks raise that term to the top, so add as few as will
+  // do.
+  spare_axes = basis.axes_in(@algebra.whole() & ~(@algebra.metric.null | @largest_term().blade))
+  spares = spare_axes.map(axis => @algebra.unit(axis))
+  for count in 0..=spares.size {
+    if @factors_ending_in(spares[..count]) is some(factors) { return factors }
+  }
+
+  none
+}
+
+fn Multivector.factors_ending_in(self, last: [Multivector<S>]) -> GeometricFactors<S>?
+    fails S.Failure {
+  var vectors = try @times(@algebra.product_of(last)).find_vectors()
+  vectors.extend(last)
+  factors = try @with_scale(vectors)
   rebuilt = factors.product(@algebra) catch NotWhole(_) { return none }
   if rebuilt.is_close_to(self) { factors } else { none }
 }
@@ -54,13 +71,7 @@ data Remainder<S: Scalar> { value: Multivector<S>, span: List<Multivector<S>> }
 // Finds vectors whose product is a multiple of this value.
 fn Multivector.find_vectors(self) -> List<Multivector<S>>? fails S.Failure {
   var rest = try Remainder.new(self, @algebra.dimension()), mirrors = List<Multivector<S>>()
-  if rest.is_stuck() {
-    // A mirror from outside raises the grade, but brings in vectors that aren't null.
-    axis = try basis.axes_in(@algebra.whole() ^ @algebra.metric.null).first()
-    mirrors.push(@algebra.unit(axis))
-    rest = try Remainder.new(rest.value.times(mirrors[0]), @algebra.dimension())
-  }
-
+  if rest.is_stuck() { return none }
   while best_mirror(rest.span) is some(first_choice) {
     (mirror, smaller) = try rest.take_off(first_choice)
     mirrors.push(mirror)

@@ -1,5 +1,5 @@
 import big { Integer }
-import multivector { Algebra, Multivector }
+import multivector { Algebra, Multivector, Square }
 import multivector/fraction { Fraction }
 import multivector/scalar { Scalar }
 import ./modular { Mod5 }
@@ -62,4 +62,14 @@ test "rounding doesn't hide a product" (signature: Signature, rows: List<Coordin
     factors = value.geometric_factors() else panic("a product has factors")
     expect samples.is_close(factors.product(value.algebra), value, 1e-7 * scale)
   }
+}
+
+test "small turns in several planes are a product, though the highest part is tiny" {
+  space = samples.with_squares<F64>([:one, :one, :one, :one, :one, each(Square.all)])
+  angle = F64(10.0).powi(-each(1..16))
+  turns =
+    [["a", "b"], ["c", "d"], ["e", "f"]].map(axes => space.one().plus(space.term(angle, axes)))
+  value = samples.geometric_product(space, turns)
+  factors = value.geometric_factors() else panic("a product has factors")
+  expect samples.is_close(factors.product(space), value, 1e-10)
 }
