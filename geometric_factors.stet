@@ -123,7 +123,8 @@ fn Remainder.without(self, mirror: Multivector<S>) -> Remainder<S>? fails S.Fail
 // Returns a vector in the span that's far from null, or none if they're all null. They are if the
 // given vectors and their sums in pairs are.
 fn best_mirror<S: Scalar>(span: [Multivector<S>]) -> Multivector<S>? fails S.Failure {
-  var choices = copy span, best: Multivector<S>? = none
+  // Doubling the given vectors lets a sum, which has more terms, win only if they are nearly null.
+  var choices = span.map(vector => vector.plus(vector)), best: Multivector<S>? = none
   for index, vector in span {
     for other in span[..index] { choices.push(vector.plus(other)) }
   }
@@ -138,7 +139,7 @@ fn best_mirror<S: Scalar>(span: [Multivector<S>]) -> Multivector<S>? fails S.Fai
     best = choice
   }
 
-  best
+  (try best).reduced()
 }
 
 fn Multivector.is_null_vector(self) -> Bool fails S.Failure {

@@ -34,16 +34,13 @@ pub fn Multivector.outer_factors(self) -> OuterFactors<S>? fails S.Failure {
 // from a blade than rounding at `scale` explains.
 fn Multivector.spanning_vectors(self, pivot: Blade, scale: S) -> List<Multivector<S>>?
     fails S.Failure {
-  var vectors = List<Multivector<S>>(), rest = self, later_axes = pivot
-  for axis in basis.axes_in(pivot) {
-    later_axes ^= axis
-    vector = rest.least_along(axis, rest.strip(later_axes)).reduced()
-    if not vector.outer(rest).is_negligible(scale) { return none }
-
-    // This leaves the product as it is, and keeps integers small.
-    for edit earlier in vectors { earlier = earlier.remainder_along(axis, vector) }
-    vectors.push(vector)
-    rest = rest.strip(axis)
+  var vectors = List<Multivector<S>>(), later_axes: Blade = 0
+  for axis in reverse basis.axes_in(pivot) {
+    inside = @strip(pivot ^ axis ^ later_axes)
+    vector = inside.reduced().least_along(axis, later_axes, vectors)
+    if not vector.outer(inside).is_negligible(scale) { return none }
+    vectors.insert(0, vector)
+    later_axes |= axis
   }
 
   vectors
@@ -65,23 +62,41 @@ fn Multivector.strip(self, axes: Blade) -> Multivector<S> fails S.Failure {
   @algebra.of(found)
 }
 
-// Runs Euclid's algorithm on the blade's vectors, beginning with `first`, to find one whose
-// coordinate on `axis` divides all of theirs. If the scalars can always divide, that's `first`.
-fn Multivector.least_along(self, axis: Blade, take first: Multivector<S>) -> Multivector<S>
-    fails S.Failure {
-  var least = first
+// Runs Euclid's algorithm on the blade's vectors, to find one whose coordinate on `axis` divides
+// all of theirs. If the scalars can always divide, the first will do. `later` has the vectors that
+// were found for the pivot's later axes. Subtracting those changes no product, and keeps integers
+// small.
+fn Multivector.least_along(
+  self,
+  axis: Blade,
+  later_axes: Blade,
+  later: [Multivector<S>],
+) -> Multivector<S> fails S.Failure {
+  var least = @strip(later_axes)
   for term in @terms {
-    if term.blade & axis == 0 or term.coefficient.divided_by(least.at(axis)).1 == S.zero() {
-      continue
-    }
-
-    var other = @strip(term.blade ^ axis)
+    if term.blade & axis == 0 { continue }
+    if term.coefficient.divided_by(least.at(axis)).1 == S.zero() { continue }
+    var other = @strip(term.blade ^ axis).remainder_along_each(later_axes, later)
     while other.at(axis) != S.zero() {
-      (least, other) = (other, least.remainder_along(axis, other))
+      remainder = least.remainder_along(axis, other).remainder_along_each(later_axes, later)
+      (least, other) = (other, remainder)
     }
   }
 
-  least
+  least.reduced()
+}
+
+fn Multivector.remainder_along_each(
+  take self,
+  axes: Blade,
+  steps: [Multivector<S>],
+) -> Multivector<S> fails S.Failure {
+  var remainder = self
+  for index, axis in basis.axes_in(axes) {
+    remainder = remainder.remainder_along(axis, steps[index])
+  }
+
+  remainder
 }
 
 // Subtracts as many of `step` as fit along `axis`.

@@ -73,3 +73,8 @@ test "small turns in several planes are a product, though the highest part is ti
   factors = value.geometric_factors() else panic("a product has factors")
   expect samples.is_close(factors.product(space), value, 1e-10)
 }
+
+test "a product of axes is factored into those axes" {
+  factors = samples.with_squares<Int>([:one; 6]).pseudoscalar().geometric_factors()
+  expect factors is some(found) and "{found.vectors}" == "[f, e, d, c, b, a]"
+}

@@ -1,5 +1,6 @@
 import big { Integer }
 import multivector { Algebra, Multivector }
+import random
 import multivector/fraction { Fraction }
 import multivector/scalar { Scalar }
 import ./modular { Mod5 }
@@ -59,4 +60,11 @@ test "rounding doesn't hide a blade" (signature: Signature, rows: List<Coordinat
     factors = value.outer_factors() else panic("a blade has factors")
     expect samples.is_close(factors.product(value.algebra), value, 1e-9 * scale)
   }
+}
+
+test "Ints have room to factor a blade with coefficients in the millions" (seed: u64) {
+  var rng = random.new(seed)
+  space = samples.with_squares<Int>([:one; 6])
+  vectors = List.filled_by(4, _ => space.vector(List.filled_by(6, _ => rng.below(101) - 50)))
+  expect_factors(samples.outer_product(space, vectors))
 }
