@@ -1,0 +1,85 @@
+// Runs each hard job on values that are too large for generated tests: full ones in eight
+// dimensions, and sparse ones in 64.
+
+import big { Integer }
+import multivector { Algebra, Multivector, Square }
+import random
+import multivector/fraction { Fraction }
+import multivector/scalar { Scalar }
+
+// The first axis squares to zero, and every third one after it to minus one.
+fn mixed_algebra<S: Scalar>(dimension: Size) -> Algebra<S> {
+  names = List.filled_by(dimension, index => "e{index}")
+  Algebra<S>.new(List.filled_by(dimension, index => (names[index][..], square_of(index))))
+}
+
+fn square_of(index: Int) -> Square {
+  if index == 0 { :zero } else if index % 3 == 0 { :minus_one } else { :one }
+}
+
+fn full_value<S: Scalar>(space: Algebra<S>, draw: fn() -> S) -> Multivector<S> {
+  var blades: List<Multivector<S>> = [space.one()], total = space.zero()
+  for axis in space.axes() {
+    blades.append(blades.map(blade => blade.outer(space.axis(axis.name))))
+  }
+
+  for blade in blades { total = total.plus(blade.scaled(draw())) }
+  total
+}
+
+fn draw_vector<S: Scalar>(space: Algebra<S>, draw: fn() -> S) -> Multivector<S> {
+  space.vector(List.filled_by(space.dimension(), _ => draw()))
+}
+
+fn inverts_floats(edit rng: random.Rng) -> Bool {
+  space = mixed_algebra<F64>(8)
+  value = full_value(space, () => rng.float() - 0.5)
+  inverse = value.inverse() else return false
+  value.times(inverse).minus(space.one()).components().all(error => error.coefficient.abs() < 1e-11)
+}
+
+fn inverts_fractions(edit rng: random.Rng) -> Bool {
+  space = mixed_algebra<Fraction>(8)
+  value = full_value(space, () => Fraction(rng.below(19) - 9))
+  value.inverse() is some(inverse) and value.times(inverse) == space.one()
+}
+
+fn factors_a_blade(edit rng: random.Rng) -> Bool {
+  space = mixed_algebra<Int>(64)
+  var blade = space.one()
+  for _ in 0..3 {
+    blade = blade.outer(draw_vector(space, () => rng.below(19) - 9))
+  }
+
+  blade.outer_factors() is some(factors) and factors.product(space) == blade
+}
+
+fn factors_a_product(edit rng: random.Rng) -> Bool {
+  space = mixed_algebra<Integer>(8)
+  var product = space.one()
+  for _ in 0..8 {
+    product = product.times(draw_vector(space, () => Integer.from_int(rng.below(19) - 9)))
+  }
+
+  product.geometric_factors() is some(factors) and factors.product(space) == product
+}
+
+fn factors_the_whole_space() -> Bool {
+  mixed_algebra<Int>(64).pseudoscalar().geometric_factors() is some(found)
+    and found.vectors.size == 64
+}
+
+fn confirm<E>(job: Str, passes: fn() -> Bool fails E) fails E {
+  start = Clock.monotonic()
+  if not passes() { panic("{job} failed") }
+  Console.print("{job}: {Clock.monotonic() - start}")
+}
+
+fn main() {
+  var rng = random.new(1)
+  confirm("inverting floats", () => inverts_floats(edit rng))
+  confirm("inverting fractions", () => inverts_fractions(edit rng))
+  confirm("factoring a blade", () => factors_a_blade(edit rng))
+  confirm("factoring a product", () => factors_a_product(edit rng))
+  confirm("factoring the whole space", () => factors_the_whole_space())
+}
