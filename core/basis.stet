@@ -1,6 +1,8 @@
 // Basis blades, and the signs that arise when two of them are multiplied. Nothing here depends on
 // the scalar type.
 
+part proofs/signs
+
 // A product of distinct axes, in the order that they were declared. Bit i stands for axis i, so 0
 // is the number one. The product of two basis blades is a multiple of their exclusive or.
 pub type Blade = u64
