@@ -11,10 +11,21 @@ pub trait Scalar: Owned + Copy + Equal + Shown {
   type Failure
 
   zero() -> Self uses nothing
+    claim if Self.is_integer {
+      every other: Self { (other == result) == (other.as_int() == 0) }
+    }
+    claim if Self.is_integer { result.as_int() == 0 }
+
   one() -> Self uses nothing
+
   plus(self, other: Self) -> Self fails Self.Failure uses nothing
+    claim if succeeds and Self.is_integer { result.as_int() == @as_int() + other.as_int() }
+
   minus(self, other: Self) -> Self fails Self.Failure uses nothing
+    claim if succeeds and Self.is_integer { result.as_int() == @as_int() - other.as_int() }
+
   times(self, other: Self) -> Self fails Self.Failure uses nothing
+    claim if succeeds and Self.is_integer { result.as_int() == @as_int() * other.as_int() }
 
   // Returns the quotient, and a remainder that's smaller than the divisor, which is never zero. A
   // type that can always divide returns a remainder of zero.
@@ -27,6 +38,10 @@ pub trait Scalar: Owned + Copy + Equal + Shown {
   // Whether this could be just the rounding error of work on numbers as large as `scale`. An exact
   // type leaves it out.
   is_negligible(self, _scale: Self) -> Bool uses nothing { self == Self.zero() }
+
+  // Only this package's proofs about integers use these two, so other types leave them out.
+  const is_integer: Bool = false
+  spec as_int(self) -> Int { 0 }
 }
 
 pub fn Scalar.negated(self) -> Self fails Self.Failure { Self.zero().minus(self) }
@@ -45,6 +60,9 @@ Overflow is Shown {
 }
 
 Int is Scalar {
+  is_integer = true
+  spec fn as_int(self) -> Int { self }
+
   fn zero() -> Int { 0 }
   fn one() -> Int { 1 }
   fn plus(self, other: Int) -> Int fails Overflow { @checked_add(other) else fail Overflow {} }
@@ -60,7 +78,18 @@ Int is Scalar {
 }
 
 Integer is Scalar {
-  fn zero() -> Integer { Integer.from_int(0) }
+  is_integer = true
+  spec fn as_int(self) -> Int { @value() }
+
+  fn zero() -> Integer {
+    zero = Integer.from_int(0)
+    prove every other: Integer { (other == zero) == (other.value() == 0) } by {
+      other.equals_by_value(zero)
+    }
+
+    zero
+  }
+
   fn one() -> Integer { Integer.from_int(1) }
   fn plus(self, other: Integer) -> Integer { @add(other) }
   fn minus(self, other: Integer) -> Integer { @sub(other) }

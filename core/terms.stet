@@ -33,14 +33,43 @@ pub fn multiply<S: Scalar>(
   left: [Term<S>],
   right: [Term<S>],
 ) -> List<Term<S>> fails S.Failure {
+  claim if succeeds and S.is_integer { is_product(product, metric, left, right, result) }
+
   var totals = Map<Blade, S>()
-  for a in left {
-    for b in right {
+  for row, a in left {
+    invariant if S.is_integer {
+      every blade: Blade {
+        held_at(totals, blade) == product_at(product, metric, left[..row], right, blade)
+      }
+    }
+
+    for column, b in right {
+      invariant if S.is_integer {
+        every blade: Blade {
+          held_at(totals, blade)
+            == product_at(product, metric, left[..row], right, blade)
+              + row_at(product, metric, a, right[..column], blade)
+        }
+      }
+
+      spec before = totals
       sign = basis.sign(product, metric, a.blade, b.blade)
       if sign > 0 {
         add_to(edit totals, a.blade ^ b.blade, a.coefficient.times(b.coefficient))
       } else if sign < 0 {
         subtract_from(edit totals, a.blade ^ b.blade, a.coefficient.times(b.coefficient))
+      }
+
+      prove if S.is_integer {
+        every blade: Blade {
+          held_at(totals, blade) == held_at(before, blade) + pair_at(product, metric, a, b, blade)
+        }
+      }
+
+      prove every blade: Blade {
+        row_at(product, metric, a, right[..column + 1], blade)
+          == row_at(product, metric, a, right[..column], blade)
+            + pair_at(product, metric, a, b, blade)
       }
     }
   }
@@ -49,21 +78,121 @@ pub fn multiply<S: Scalar>(
 }
 
 fn add_to<S: Scalar>(edit totals: Map<Blade, S>, blade: Blade, amount: S) fails S.Failure {
+  claim if succeeds and S.is_integer { has_gained(totals, old totals, blade, amount.as_int()) }
+
   edit total = totals.get_or_insert_by(blade, () => S.zero())
   total = total.plus(amount)
 }
 
 fn subtract_from<S: Scalar>(edit totals: Map<Blade, S>, blade: Blade, amount: S) fails S.Failure {
+  claim if succeeds and S.is_integer { has_gained(totals, old totals, blade, -amount.as_int()) }
+
   edit total = totals.get_or_insert_by(blade, () => S.zero())
   total = total.minus(amount)
 }
 
 fn in_order<S: Scalar>(totals: Map<Blade, S>) -> List<Term<S>> {
+  claim if S.is_integer { is_canonical(result) }
+  claim if S.is_integer {
+    every blade: Blade { total_at(result, blade) == held_at(totals, blade) }
+  }
+
   var terms = List<Term<S>>()
   for blade, coefficient in totals {
+    invariant every term in terms { not _rest.has(term.blade) }
+    invariant every j in 0..terms.size {
+      every i in 0..j { terms[i].blade != terms[j].blade }
+    }
+
+    invariant if S.is_integer {
+      every term in terms { term.coefficient.as_int() != 0 }
+    }
+
+    invariant if S.is_integer {
+      every at: Blade {
+        total_at(terms, at) == if _rest.has(at) { 0 } else { held_at(totals, at) }
+      }
+    }
+
     if coefficient != S.zero() { terms.push(Term { blade, coefficient }) }
   }
 
   terms.sort_by(term => term.blade)
   terms
+}
+
+// The claims are written in terms of these definitions, whose arithmetic is exact.
+
+pub spec fn is_product<S: Scalar>(
+  product: Product,
+  metric: Metric,
+  left: [Term<S>],
+  right: [Term<S>],
+  answer: [Term<S>],
+) -> Bool {
+  is_canonical(answer) and every blade: Blade {
+    total_at(answer, blade) == product_at(product, metric, left, right, blade)
+  }
+}
+
+spec fn is_canonical<S: Scalar>(terms: [Term<S>]) -> Bool {
+  (every term in terms { term.coefficient.as_int() != 0 }) and every j in 0..terms.size {
+    every i in 0..j { terms[i].blade < terms[j].blade }
+  }
+}
+
+spec fn total_at<S: Scalar>(terms: [Term<S>], blade: Blade) -> Int {
+  terms.sum(term => term_at(term, blade))
+}
+
+spec fn term_at<S: Scalar>(term: Term<S>, blade: Blade) -> Int {
+  if term.blade == blade { term.coefficient.as_int() } else { 0 }
+}
+
+spec fn held_at<S: Scalar>(totals: Map<Blade, S>, blade: Blade) -> Int {
+  if totals.get(blade) is some(total) { total.as_int() } else { 0 }
+}
+
+spec fn has_gained<S: Scalar>(
+  after: Map<Blade, S>,
+  before: Map<Blade, S>,
+  at: Blade,
+  amount: Int,
+) -> Bool {
+  every blade: Blade {
+    held_at(after, blade) == held_at(before, blade) + if blade == at { amount } else { 0 }
+  }
+}
+
+// What all the pairs of a left and a right term add to one blade.
+spec fn product_at<S: Scalar>(
+  product: Product,
+  metric: Metric,
+  left: [Term<S>],
+  right: [Term<S>],
+  blade: Blade,
+) -> Int {
+  left.sum(a => row_at(product, metric, a, right, blade))
+}
+
+spec fn row_at<S: Scalar>(
+  product: Product,
+  metric: Metric,
+  a: Term<S>,
+  right: [Term<S>],
+  blade: Blade,
+) -> Int {
+  right.sum(b => pair_at(product, metric, a, b, blade))
+}
+
+spec fn pair_at<S: Scalar>(
+  product: Product,
+  metric: Metric,
+  a: Term<S>,
+  b: Term<S>,
+  blade: Blade,
+) -> Int {
+  opaque
+  if a.blade ^ b.blade != blade { return 0 }
+  basis.sign(product, metric, a.blade, b.blade) * a.coefficient.as_int() * b.coefficient.as_int()
 }
