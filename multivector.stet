@@ -97,3 +97,7 @@ fn Multivector.map(self, change: fn(Term<S>) -> S fails S.Failure) -> Multivecto
   changed.retain(term => term.coefficient != S.zero())
   @algebra.of(changed)
 }
+
+// These let proved.stet speak of a value's private parts.
+internal spec fn Multivector.sum(self) -> [Term<S>] { @terms }
+internal spec fn Multivector.metric(self) -> Metric { @algebra.metric }

@@ -1,6 +1,8 @@
 // Sparse sums of basis blades. A sum is kept in order of its blades, with no blade twice and no
 // coefficient of zero, so that equal values have equal lists.
 
+part proofs/associativity
+
 import ../scalar { Scalar }
 import ./basis { Blade, Metric, Product }
 
