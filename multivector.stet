@@ -99,5 +99,5 @@ fn Multivector.map(self, change: fn(Term<S>) -> S fails S.Failure) -> Multivecto
 }
 
 // These let proved.stet speak of a value's private parts.
-internal spec fn Multivector.sum(self) -> [Term<S>] { @terms }
+internal spec fn Multivector.term_list(self) -> [Term<S>] { @terms }
 internal spec fn Multivector.metric(self) -> Metric { @algebra.metric }

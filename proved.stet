@@ -1,11 +1,13 @@
 // The laws that are proved of the public calls. Users can't import this file.
 //
-// Each function makes the calls, and returns whether its law held. With Ints, it may fail with an
-// Overflow instead.
+// Each law is a claim on a function that makes the calls. With Ints, it may fail with an Overflow.
+
+part proofs/dependence
 
 import big { Integer }
-import ./core/terms
-import ./multivector { Multivector }
+import ./core/basis { Blade }
+import ./core/terms { Term, total_at }
+import ./multivector { Algebra, Multivector }
 import ./scalar { Scalar }
 
 pub fn ints_associate(a: Multivector<Int>, b: Multivector<Int>, c: Multivector<Int>) -> Bool {
@@ -45,13 +47,13 @@ fn geometric_both_ways<S: Scalar>(
     terms.products_associate(
       :geometric,
       a.metric(),
-      a.sum(),
-      b.sum(),
-      c.sum(),
-      ab.sum(),
-      bc.sum(),
-      ab_c.sum(),
-      a_bc.sum(),
+      a.term_list(),
+      b.term_list(),
+      c.term_list(),
+      ab.term_list(),
+      bc.term_list(),
+      ab_c.term_list(),
+      a_bc.term_list(),
     )
   }
 
@@ -71,13 +73,13 @@ fn outer_both_ways<S: Scalar>(
     terms.products_associate(
       :outer,
       a.metric(),
-      a.sum(),
-      b.sum(),
-      c.sum(),
-      ab.sum(),
-      bc.sum(),
-      ab_c.sum(),
-      a_bc.sum(),
+      a.term_list(),
+      b.term_list(),
+      c.term_list(),
+      ab.term_list(),
+      bc.term_list(),
+      ab_c.term_list(),
+      a_bc.term_list(),
     )
   }
 
@@ -85,5 +87,111 @@ fn outer_both_ways<S: Scalar>(
 }
 
 spec fn are_alike<S: Scalar>(a: Multivector<S>, b: Multivector<S>) -> Bool {
-  a.algebra == b.algebra and terms.have_same_terms(a.sum(), b.sum())
+  a.algebra == b.algebra and terms.have_same_terms(a.term_list(), b.term_list())
 }
+
+// The weights are only there to show that the vectors are dependent.
+pub fn dependent_ints_give_zero(
+  algebra: Algebra<Int>,
+  vectors: [Multivector<Int>],
+  weights: [Integer],
+) -> Multivector<Int> {
+  claim if succeeds and are_dependent(vectors, values_of(weights)) { result.is_zero() }
+
+  outer_product(algebra, vectors, weights)
+}
+
+pub fn dependent_big_integers_give_zero(
+  algebra: Algebra<Integer>,
+  vectors: [Multivector<Integer>],
+  weights: [Integer],
+) -> Multivector<Integer> {
+  claim if are_dependent(vectors, values_of(weights)) { result.is_zero() }
+
+  outer_product(algebra, vectors, weights)
+}
+
+// This shows that `are_dependent` isn't so strict that nothing meets it.
+pub proof fn equal_vectors_are_dependent(vectors: [Multivector<Int>]) {
+  require vectors.size == 2, are_vectors(vectors), identical(vectors[0], vectors[1])
+
+  claim are_dependent(vectors, [1, -1])
+}
+
+fn outer_product<S: Scalar>(
+  algebra: Algebra<S>,
+  vectors: [Multivector<S>],
+  weights: [Integer],
+) -> Multivector<S> {
+  spec exact_weights = values_of(weights)
+
+  claim if succeeds and S.is_integer and are_dependent(vectors, exact_weights) { result.is_zero() }
+
+  var product = algebra.one()
+  for start, vector in reverse vectors {
+    invariant if S.is_integer { is_wedge(product, vectors, start) }
+
+    spec before = product
+    product = vector.outer(product)
+    proof if S.is_integer {
+      prove every blade: Blade {
+        total_at(product.term_list(), blade) == wedge_at(vectors, start, blade)
+      } by {
+        wedge_grows(vectors, start, before, product, blade)
+      }
+    }
+  }
+
+  proof if S.is_integer and are_dependent(vectors, exact_weights) {
+    prove every blade: Blade { wedge_at(vectors, 0, blade) == 0 } by {
+      dependence_gives_zero(vectors, exact_weights, 0, blade)
+    }
+
+    terms.totals_decide_terms(product.term_list(), [])
+  }
+
+  product
+}
+
+spec fn values_of(numbers: [Integer]) -> [Int] { numbers.map(number => number.value()) }
+
+spec fn are_dependent<S: Scalar>(vectors: [Multivector<S>], weights: [Int]) -> Bool {
+  are_vectors(vectors) and sum_to_zero(vectors, weights) and any weight in weights { weight != 0 }
+}
+
+spec fn are_vectors<S: Scalar>(values: [Multivector<S>]) -> Bool {
+  every value in values { is_vector(value.term_list()) }
+}
+
+spec fn is_vector<S: Scalar>(sum: [Term<S>]) -> Bool {
+  every term in sum { basis.is_axis(term.blade) }
+}
+
+spec fn sum_to_zero<S: Scalar>(vectors: [Multivector<S>], weights: [Int]) -> Bool {
+  weights.size == vectors.size and every number in blade_numbers() {
+    range_list(0, vectors.size).sum(j => weighted_coordinate(vectors, weights, j, number)) == 0
+  }
+}
+
+spec fn weighted_coordinate<S: Scalar>(
+  vectors: [Multivector<S>],
+  weights: [Int],
+  j: Int,
+  number: Int,
+) -> Int {
+  if 0 <= j < min(vectors.size, weights.size) {
+    weights[j] * coordinate(vectors[j].term_list(), number)
+  } else {
+    0
+  }
+}
+
+spec fn coordinate<S: Scalar>(v: [Term<S>], number: Int) -> Int {
+  v.sum(a => numbered_at(a, number))
+}
+
+spec fn numbered_at<S: Scalar>(a: Term<S>, number: Int) -> Int {
+  if a.blade == number { a.coefficient.as_int() } else { 0 }
+}
+
+spec fn blade_numbers() -> [Int] { range_list(0, 1 << 64) }

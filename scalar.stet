@@ -17,6 +17,7 @@ pub trait Scalar: Owned + Copy + Equal + Shown {
     claim if Self.is_integer { result.as_int() == 0 }
 
   one() -> Self uses nothing
+    claim if Self.is_integer { result.as_int() == 1 }
 
   plus(self, other: Self) -> Self fails Self.Failure uses nothing
     claim if succeeds and Self.is_integer { result.as_int() == @as_int() + other.as_int() }

@@ -137,17 +137,17 @@ pub spec fn is_product<S: Scalar>(
   }
 }
 
-spec fn is_canonical<S: Scalar>(terms: [Term<S>]) -> Bool {
+pub spec fn is_canonical<S: Scalar>(terms: [Term<S>]) -> Bool {
   (every term in terms { term.coefficient.as_int() != 0 }) and every j in 0..terms.size {
     every i in 0..j { terms[i].blade < terms[j].blade }
   }
 }
 
-spec fn total_at<S: Scalar>(terms: [Term<S>], blade: Blade) -> Int {
+pub spec fn total_at<S: Scalar>(terms: [Term<S>], blade: Blade) -> Int {
   terms.sum(term => term_at(term, blade))
 }
 
-spec fn term_at<S: Scalar>(term: Term<S>, blade: Blade) -> Int {
+pub spec fn term_at<S: Scalar>(term: Term<S>, blade: Blade) -> Int {
   if term.blade == blade { term.coefficient.as_int() } else { 0 }
 }
 
@@ -177,7 +177,7 @@ spec fn product_at<S: Scalar>(
   left.sum(a => row_at(product, metric, a, right, blade))
 }
 
-spec fn row_at<S: Scalar>(
+pub spec fn row_at<S: Scalar>(
   product: Product,
   metric: Metric,
   a: Term<S>,

@@ -94,7 +94,12 @@ spec fn cell_at<S: Scalar>(
 }
 
 // A term reaches `blade` from just one blade of the other sum, and multiplies that by this weight.
-spec fn left_weight<S: Scalar>(product: Product, metric: Metric, a: Term<S>, blade: Blade) -> Int {
+pub spec fn left_weight<S: Scalar>(
+  product: Product,
+  metric: Metric,
+  a: Term<S>,
+  blade: Blade,
+) -> Int {
   opaque
   basis.sign(product, metric, a.blade, a.blade ^ blade) * a.coefficient.as_int()
 }
@@ -104,7 +109,7 @@ spec fn right_weight<S: Scalar>(product: Product, metric: Metric, b: Term<S>, bl
   basis.sign(product, metric, blade ^ b.blade, b.blade) * b.coefficient.as_int()
 }
 
-proof fn row_is_weighted<S: Scalar>(
+pub proof fn row_is_weighted<S: Scalar>(
   product: Product,
   metric: Metric,
   a: Term<S>,
@@ -240,7 +245,7 @@ proof fn cell_associates<S: Scalar>(
 }
 
 // Two canonical sums with the same totals have the same last term, and so on down.
-proof fn totals_decide_terms<S: Scalar>(a: [Term<S>], b: [Term<S>]) {
+pub proof fn totals_decide_terms<S: Scalar>(a: [Term<S>], b: [Term<S>]) {
   require is_canonical(a), is_canonical(b)
   require every blade: Blade { total_at(a, blade) == total_at(b, blade) }
 

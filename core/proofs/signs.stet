@@ -40,3 +40,43 @@ proof fn flips_add_up(metric: Metric, a: Blade, b: Blade, c: Blade) {
 proof fn parities_add_up(a: Blade, b: Blade) {
   claim is_odd(a ^ b) == (is_odd(a) != is_odd(b)) by bits
 }
+
+pub spec fn is_axis(blade: Blade) -> Bool { blade != 0 and blade & (blade -% 1) == 0 }
+
+pub proof fn outer_signs_ignore_squares(metric: Metric, a: Blade, b: Blade) {
+  claim sign(:outer, metric, a, b) == outer_sign(a, b)
+
+  prove if a & b == 0 {
+    flips(metric, a) & b == flips(Metric { negative: 0, null: 0 }, a) & b
+  } by bits
+}
+
+// Taking two axes off the front of a blade in the other order changes the sign.
+pub proof fn front_axes_swap(a: Blade, b: Blade, blade: Blade) {
+  require is_axis(a), is_axis(b)
+
+  claim b ^ (a ^ blade) == a ^ (b ^ blade)
+  claim outer_sign(a, a ^ blade) * outer_sign(b, b ^ (a ^ blade))
+    == -(outer_sign(b, b ^ blade) * outer_sign(a, a ^ (b ^ blade)))
+
+  rest = b ^ (a ^ blade)
+  axes_go_in_order(a, b)
+  axes_go_in_order(b, a)
+  prove rest == a ^ (b ^ blade)
+    and b ^ rest == a ^ blade
+    and a ^ rest == b ^ blade
+    and a ^ b == b ^ a by bits
+  signs_associate(:outer, Metric { negative: 0, null: 0 }, a, b, rest)
+  signs_associate(:outer, Metric { negative: 0, null: 0 }, b, a, rest)
+}
+
+proof fn axes_go_in_order(a: Blade, b: Blade) {
+  require is_axis(a), is_axis(b)
+
+  claim outer_sign(a, b) == if a < b { 1 } else if a > b { -1 } else { 0 }
+
+  prove odd_from(a >> 1) == a -% 1 by bits
+  prove (a -% 1) & b == if a > b { b } else { 0 } by bits
+  prove (a & b != 0) == (a == b) by bits
+  prove is_odd(b) by bits
+}
