@@ -67,12 +67,6 @@ pub fn multiply<S: Scalar>(
           held_at(totals, blade) == held_at(before, blade) + pair_at(product, metric, a, b, blade)
         }
       }
-
-      prove every blade: Blade {
-        row_at(product, metric, a, right[..column + 1], blade)
-          == row_at(product, metric, a, right[..column], blade)
-            + pair_at(product, metric, a, b, blade)
-      }
     }
   }
 

@@ -67,7 +67,6 @@ proof fn wedge_grows<S: Scalar>(
       == front_weight(a, blade) * wedge_at(vectors, start + 1, a.blade ^ blade)
   } by {
     basis.outer_signs_ignore_squares(metric, a.blade, a.blade ^ blade)
-    prove terms.left_weight(:outer, metric, a, blade) == front_weight(a, blade)
     terms.row_is_weighted(:outer, metric, a, before.term_list(), blade)
   }
 }
@@ -144,13 +143,6 @@ proof fn front_vectors_swap<S: Scalar>(
   claim u.sum(a => front_row_at(a, v, vectors, start, blade))
     == -v.sum(b => front_row_at(b, u, vectors, start, blade))
 
-  prove every a in u {
-    front_row_at(a, v, vectors, start, blade)
-      == v.sum(b => front_pair_at(a, b, vectors, start, blade))
-  } by {
-    front_row_is_pairs(a, v, vectors, start, blade)
-  }
-
   prove every b in v {
     -front_row_at(b, u, vectors, start, blade)
       == u.sum(a => front_pair_at(a, b, vectors, start, blade))
@@ -161,13 +153,6 @@ proof fn front_vectors_swap<S: Scalar>(
     } by {
       front_terms_swap(a, b, vectors, start, blade)
     }
-
-    sum_scaled(
-      u,
-      -1,
-      a => front_pair_at(b, a, vectors, start, blade),
-      a => front_pair_at(a, b, vectors, start, blade),
-    )
   }
 
   sum_by_rows_or_columns(
@@ -175,12 +160,6 @@ proof fn front_vectors_swap<S: Scalar>(
     v,
     (a, b) => front_pair_at(a, b, vectors, start, blade),
     a => front_row_at(a, v, vectors, start, blade),
-    b => -front_row_at(b, u, vectors, start, blade),
-  )
-  sum_scaled(
-    v,
-    -1,
-    b => front_row_at(b, u, vectors, start, blade),
     b => -front_row_at(b, u, vectors, start, blade),
   )
 }
@@ -238,18 +217,6 @@ proof fn prefixed_by_coordinates<S: Scalar>(
       == blade_numbers().sum(n => unit_at(n, vectors, start, blade) * numbered_at(a, n))
   } by {
     one_number_counts(a, 1 << 64, vectors, start, blade)
-  }
-
-  prove every n in blade_numbers() {
-    unit_at(n, vectors, start, blade) * coordinate(v, n)
-      == v.sum(a => unit_at(n, vectors, start, blade) * numbered_at(a, n))
-  } by {
-    sum_scaled(
-      v,
-      unit_at(n, vectors, start, blade),
-      a => numbered_at(a, n),
-      a => unit_at(n, vectors, start, blade) * numbered_at(a, n),
-    )
   }
 
   sum_by_rows_or_columns(
@@ -315,18 +282,6 @@ proof fn weighted_products_cancel<S: Scalar>(
       weights[j],
       n => unit_at(n, vectors, start, blade) * coordinate(vectors[j].term_list(), n),
       n => unit_at(n, vectors, start, blade) * weighted_coordinate(vectors, weights, j, n),
-    )
-  }
-
-  prove every n in blade_numbers() {
-    rows.sum(j => unit_at(n, vectors, start, blade) * weighted_coordinate(vectors, weights, j, n))
-      == 0
-  } by {
-    sum_scaled(
-      rows,
-      unit_at(n, vectors, start, blade),
-      j => weighted_coordinate(vectors, weights, j, n),
-      j => unit_at(n, vectors, start, blade) * weighted_coordinate(vectors, weights, j, n),
     )
   }
 

@@ -156,14 +156,6 @@ proof fn product_by_columns<S: Scalar>(
 ) {
   claim product_at(product, metric, left, right, blade)
     == right.sum(b => column_at(product, metric, left, b, blade))
-
-  sum_by_rows_or_columns(
-    left,
-    right,
-    (a, b) => pair_at(product, metric, a, b, blade),
-    a => row_at(product, metric, a, right, blade),
-    b => column_at(product, metric, left, b, blade),
-  )
 }
 
 proof fn row_of_cells<S: Scalar>(
@@ -261,10 +253,7 @@ pub proof fn totals_decide_terms<S: Scalar>(a: [Term<S>], b: [Term<S>]) {
     prove total_at(a, b[b.size - 1].blade) != 0
   }
 
-  if a.size > 0 and b.size > 0 {
-    prove a[a.size - 1].blade == b[b.size - 1].blade
-    totals_decide_terms(a[..a.size - 1], b[..b.size - 1])
-  }
+  if a.size > 0 and b.size > 0 { totals_decide_terms(a[..a.size - 1], b[..b.size - 1]) }
 }
 
 proof fn last_term_is_highest<S: Scalar>(terms: [Term<S>]) {

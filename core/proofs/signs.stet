@@ -27,6 +27,8 @@ pub proof fn signs_associate(product: Product, metric: Metric, a: Blade, b: Blad
   claim sign(product, metric, a, b) * sign(product, metric, a ^ b, c)
     == sign(product, metric, a, b ^ c) * sign(product, metric, b, c)
 
+  // The flips between two blades add up in each of them, so both sides count those of all three
+  // pairs.
   flips_add_up(metric, a, b, c)
   parities_add_up(flips(metric, a) & c, flips(metric, b) & c)
   parities_add_up(flips(metric, a) & b, flips(metric, a) & c)
