@@ -7,12 +7,14 @@ part of multivector
 pub fn Multivector.inverse(self) -> Multivector<S>? fails S.Failure {
   if not @is_finite() { return none }
   candidate = try (@inverse_by_reversal() else @inverse_by_elimination())
-  if @undoes(candidate) and candidate.undoes(self) { candidate } else { none }
+
+  // An inverse from one side is one from the other too. With floats, testing the other would refuse
+  // good answers, since that product magnifies their rounding error.
+  if @undoes(candidate) { candidate } else { none }
 }
 
 fn Multivector.undoes(self, other: Multivector<S>) -> Bool fails S.Failure {
-  error = @times(other).minus(@algebra.one())
-  @is_rounding_error(other, error) and not @is_lost_in_product(other, S.one())
+  @is_rounding_error(other, @error_of(other)) and not @is_lost_in_product(other, S.one())
 }
 
 fn Multivector.without_scalar(self) -> Multivector<S> { @select(grade => grade > 0) }
@@ -26,19 +28,33 @@ fn Multivector.inverse_by_reversal(self) -> Multivector<S>? fails S.Failure {
 
 // Terms with a null axis have no say in whether there's an inverse, so this inverts the rest, and
 // brings them back by Newton's method. Each step squares the error, which doubles the number of
-// null axes in its terms until none can be left. For floats, the last step restores lost digits.
+// null axes in its terms until none can be left.
 fn Multivector.inverse_by_elimination(self) -> Multivector<S>? fails S.Failure {
   body = @up_to_null_axes(0)
   multiple = try body.reduced().find_scalar_multiple()
   unscaled = try multiple.cofactor.divided_by(multiple.product.scalar_part())
-  var inverse = try unscaled.divided_by(body.common_factor())
-  for _ in 0..=basis.grade(@algebra.metric.null).bit_width() {
-    error = @algebra.one().minus(@times(inverse))
-    if error.is_zero() { break }
-    inverse = inverse.plus(inverse.times(error))
+  var inverse = body.polish_inverse(try unscaled.divided_by(body.common_factor()))
+  for _ in 0..basis.grade(@algebra.metric.null).bit_width() {
+    inverse = inverse.plus(inverse.times(@error_of(inverse)))
   }
 
   inverse
+}
+
+// Restores the digits that floats lose in elimination, by Newton's method while it halves the
+// error.
+fn Multivector.polish_inverse(self, take guess: Multivector<S>) -> Multivector<S> fails S.Failure {
+  var best = guess, error = @error_of(best)
+  loop {
+    next = best.plus(best.times(error))
+    next_error = @error_of(next)
+    if not error.largest().is_larger(next_error.plus(next_error).largest()) { return best }
+    (best, error) = (next, next_error)
+  }
+}
+
+fn Multivector.error_of(self, inverse: Multivector<S>) -> Multivector<S> fails S.Failure {
+  @algebra.one().minus(@times(inverse))
 }
 
 // The value that's being inverted, times `cofactor`, is `product`.
@@ -53,6 +69,7 @@ fn Multivector.find_scalar_multiple(self) -> Multiple<S>? fails S.Failure {
   loop {
     var multiple = Multiple { cofactor, product: @times(cofactor) }
     for (pivot, other) in earlier { multiple = try multiple.cancel(pivot, other) }
+    if not multiple.product.is_finite() { return none }
     if multiple.product.is_negligible(multiple.cofactor.largest()) { return none }
 
     rest = multiple.product.without_scalar()

@@ -1,0 +1,46 @@
+import ./samples { Signature }
+
+test "any floats at all get an answer, and what's returned is finite" (
+  signature: Signature,
+  terms: [(u8, F64); 5],
+) {
+  space = samples.algebra<F64>(signature)
+  var whole = space.zero()
+  for (bits, coefficient) in terms {
+    blade = samples.value(space, samples.Sum { terms: [(bits, 1)] })
+    whole = whole.plus(blade.scaled(coefficient))
+  }
+
+  for value in [whole, whole.even_part(), whole.grade(1), whole.grade(2)] {
+    answers = [
+      value.inverse(),
+      value.outer_factors().map(factors => factors.product(space)),
+      value.geometric_factors().map(factors => factors.product(space)),
+    ]
+
+    for answer in answers {
+      if answer is some(found) {
+        expect found.components().all(part => part.coefficient.is_finite())
+      }
+    }
+  }
+}
+
+test "a value that nearly divides zero is inverted as well as floats allow" {
+  space = samples.with_squares<F64>([:one; 6])
+  gap = F64(10.0).powi(-each(1..=8))
+  nearly_singular = space.scalar(1.0 + gap).plus(space.vector([0.6, 0.0, 0.0, 0.8, 0.0, 0.0]))
+  other = samples.value(space, samples.Sum { terms: [(0, 3), (3, 1), (22, -2), (45, 1), (56, 2)] })
+  value = nearly_singular.times(other)
+  inverse = value.inverse() else panic("it has an inverse")
+  expect samples.is_close(value.times(inverse), space.one(), 1e-14 / gap)
+}
+
+test "an inverse isn't polished forever when its error creeps down" {
+  space = samples.with_squares<F64>([:one, :minus_one])
+  value = space.scalar(1e-9)
+    .plus(space.term(1.6179437089717914e-10 + 134823.66952532332, ["a"]))
+    .plus(space.pseudoscalar())
+  expect value.inverse() is some(inverse)
+    and samples.is_close(value.times(inverse), space.one(), 1e-15)
+}
