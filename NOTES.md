@@ -14,3 +14,13 @@
 5. With exact scalars, the factors that I'm given are vectors, and rebuild my value.
 6. A reflection or a rotation never changes a length, an angle or a grade.
 7. An integer answer is never wrapped or rounded. If it can't be exact, I'm told.
+
+## Other rules
+- An axis's name can't be blank or repeated. Two algebras with the same axes in the same order are the same algebra.
+- `term` and `coefficient` take axes in any order, with the sign that it implies, and refuse a repeated axis.
+- Zero and the other scalars count as products of no vectors, of both kinds.
+- Outer factors needn't be at right angles or of unit length, and geometric factors needn't be the fewest.
+- With integers, geometric factors may come with a divisor, which divides their product exactly.
+- A vector reflects in the mirror at right angles to it. `apply` refuses a value that has no inverse, or that doesn't act as a product of vectors does.
+- A value with an infinity or a NaN has no inverse or factors, and isn't a versor. Nor has a float value an inverse if it's within rounding error of having none.
+- With scalars in which 2 or 3 is zero, `geometric_factors` may miss factors that exist.
