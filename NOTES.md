@@ -1,10 +1,7 @@
 # Notes
 
 ## Open questions
-- **Which product is "a pure product of vectors"?** It could be the outer one (a blade) or the geometric one (a versor). The package tests for each and factors each.
-- **Which inner product?** Authors disagree. `inner` keeps the part whose grade is the difference of the two grades, scalars included. Both contractions and the scalar product are there under their own names.
-- **Which dual?** Multiplying by the whole space loses information if an axis squares to zero. So `dual` is the complement, which ignores the squares and can always be undone, and `metric_dual` is the other.
-- **How small is "any small dimension"?** Taken as 0 to 64 axes, one for each bit of a word.
+None.
 
 ## Rules that always hold
 1. Each axis squares to what I declared, and swapping two different axes changes the sign.
@@ -16,6 +13,10 @@
 7. An integer answer is never wrapped or rounded. If it can't be exact, I'm told.
 
 ## Other rules
+- "A pure product of vectors" means both kinds: the outer one (a blade) and the geometric one. The package tests for each and factors each.
+- `inner` is the symmetric inner product: it keeps the part whose grade is the difference of the two grades, scalars included. Both contractions and the scalar product have their own names.
+- `dual` is the complement, which ignores the squares and can always be undone. `metric_dual` multiplies by the whole space.
+- An algebra has 0 to 64 axes.
 - An axis's name can't be blank or repeated. Two algebras with the same axes in the same order are the same algebra.
 - `term` and `coefficient` take axes in any order, with the sign that it implies, and refuse a repeated axis.
 - Zero and the other scalars count as products of no vectors, of both kinds.
