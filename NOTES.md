@@ -1,16 +1,18 @@
 # Notes
 
 ## Open questions
-None.
+- **Should a long translation hide a fault within a blade's own grade?** A stray term is to be judged against terms with no more null axes, and by that rule `x^y + 1e12 z^w` is no blade. But two parallel float planes meet in a value of just that form, which is a blade but for rounding, so rule 8 wins and both are blades. In the same way, `1 + 1e12 v^w`, with both axes null, gets the geometric factors of `1e12 v^w`, which meet rule 5.
+- **Should rounding in another grade be forgiven where the rule for specks can't tell it from a fault?** `1e-17 + x^w` is refused, since it's a multiple of a long translation. So is rounding in a term with two null axes, if it's large beside a value whose real terms have only one. Both could be blades but for rounding. I followed the rule for specks, since accepting them would let a long translation hide a fault.
 
 ## Rules that always hold
 1. Each axis squares to what I declared, and swapping two different axes changes the sign.
 2. With integer scalars, it never matters how I bracket a geometric or an outer product.
 3. The outer product of dependent vectors is zero.
 4. With exact scalars, an inverse that I'm given multiplies back to one, from either side.
-5. With exact scalars, the factors that I'm given are vectors, and rebuild my value.
+5. The factors that I'm given are vectors, and rebuild my value: exactly with exact scalars, and within the promised error with floats.
 6. A reflection or a rotation never changes a length, an angle or a grade.
 7. An integer answer is never wrapped or rounded. If it can't be exact, I'm told.
+8. A float value that's a blade or a product of vectors but for rounding is accepted as one, whatever grade the rounding falls in.
 
 ## Other rules
 - "A pure product of vectors" means both kinds: the outer one (a blade) and the geometric one. The package tests for each and factors each.
@@ -23,5 +25,6 @@ None.
 - Outer factors needn't be at right angles or of unit length, and geometric factors needn't be the fewest.
 - With integers, geometric factors may come with a divisor, which divides their product exactly.
 - A vector reflects in the mirror at right angles to it. `apply` refuses a value that has no inverse, or that doesn't act as a product of vectors does.
+- Specks of a value's own grade, or for a product of vectors its own parity, are kept if it passes with them, so a very small turn still turns. Otherwise they're all dropped together. So a value may be refused if it needs some specks and is spoiled by others, which takes both to be near the promised error.
 - A value with an infinity or a NaN has no inverse or factors, and isn't a versor. Nor has a float value an inverse if it's within rounding error of having none.
 - With scalars in which 2 or 3 is zero, `geometric_factors` may miss factors that exist.

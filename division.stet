@@ -88,7 +88,32 @@ fn Multivector.is_lost_in_product(self, other: Multivector<S>, amount: S) -> Boo
   amount.is_negligible(@up_to_null_axes(0).largest().times(other.up_to_null_axes(0).largest()))
 }
 
+// What this value may have been before rounding, if all its grades are meant to be of one `kind`.
+// The first reading keeps the specks of that kind, which may be real, as in a very small turn. A
+// second drops those too. There's no reading if a term of another kind is more than a speck.
+fn Multivector.readings(self, kind: fn(Int) -> Int) -> List<Multivector<S>> {
+  wanted = kind(basis.grade(@largest_term().blade))
+  clean = @without_specks()
+  if clean.terms.any(term => kind(basis.grade(term.blade)) != wanted) { return [] }
+  kept = @select(grade => kind(grade) == wanted)
+  if kept.terms.size == clean.terms.size { [kept] } else { [kept, clean] }
+}
+
+// A speck is a term that's negligible beside the largest one with no more null axes than it has, so
+// a long translation can't make a speck of a rotation. Exact scalars have no specks.
+fn Multivector.without_specks(self) -> Multivector<S> {
+  most = @terms.map(term => @null_axes_of(term)).max() else return self
+  scales = List.filled_by(most + 1, count => @up_to_null_axes(count).largest())
+  @algebra.of(
+    @terms.filter(term => not term.coefficient.is_negligible(scales[@null_axes_of(term)]))
+  )
+}
+
 // The terms in which at most `count` of the axes square to zero.
 fn Multivector.up_to_null_axes(self, count: Int) -> Multivector<S> {
-  @algebra.of(@terms.filter(term => basis.grade(term.blade & @algebra.metric.null) <= count))
+  @algebra.of(@terms.filter(term => @null_axes_of(term) <= count))
+}
+
+fn Multivector.null_axes_of(self, term: Term<S>) -> Int {
+  basis.grade(term.blade & @algebra.metric.null)
 }

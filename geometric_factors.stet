@@ -23,7 +23,18 @@ pub fn Multivector.is_product_of_vectors(self) -> Bool fails S.Failure {
 
 // Returns vectors whose geometric product is this value, or none if it's no such product.
 pub fn Multivector.geometric_factors(self) -> GeometricFactors<S>? fails S.Failure {
-  if not @is_finite() or not @reduced().acts_like_a_product_of_vectors() { return none }
+  if not @is_finite() { return none }
+  for reading in @readings(parity) {
+    if @geometric_factors_from(reading) is some(factors) { return factors }
+  }
+
+  none
+}
+
+// Finds the vectors in `reading`, and returns them only if they rebuild this value.
+fn Multivector.geometric_factors_from(self, reading: Multivector<S>) -> GeometricFactors<S>?
+    fails S.Failure {
+  if not reading.reduced().acts_like_a_product_of_vectors() { return none }
 
   // The highest part may have only null vectors, or be so small that rounding blurs it. Mirrors
   // along the axes that the largest term lacks raise that term to the top, so add as few as will
@@ -31,15 +42,18 @@ pub fn Multivector.geometric_factors(self) -> GeometricFactors<S>? fails S.Failu
   spare_axes = basis.axes_in(@algebra.whole() & ~(@algebra.metric.null | @largest_term().blade))
   spares = spare_axes.map(axis => @algebra.unit(axis))
   for count in 0..=spares.size {
-    if @factors_ending_in(spares[..count]) is some(factors) { return factors }
+    if @factors_ending_in(reading, spares[..count]) is some(factors) { return factors }
   }
 
   none
 }
 
-fn Multivector.factors_ending_in(self, last: [Multivector<S>]) -> GeometricFactors<S>?
-    fails S.Failure {
-  var vectors = try @times(@algebra.product_of(last)).find_vectors()
+fn Multivector.factors_ending_in(
+  self,
+  reading: Multivector<S>,
+  last: [Multivector<S>],
+) -> GeometricFactors<S>? fails S.Failure {
+  var vectors = try reading.times(@algebra.product_of(last)).find_vectors()
   vectors.extend(last)
   factors = try @with_scale(vectors)
   rebuilt = factors.product(@algebra) catch NotWhole(_) { return none }

@@ -17,11 +17,21 @@ pub fn Multivector.is_blade(self) -> Bool fails S.Failure { @outer_factors() is 
 // Returns one vector for each dimension of a blade, or none if this isn't a blade. A blade of
 // integers always has factors of integers.
 pub fn Multivector.outer_factors(self) -> OuterFactors<S>? fails S.Failure {
-  if @grades().size > 1 or not @is_finite() { return none }
+  if not @is_finite() { return none }
+  for reading in @readings(grade => grade) {
+    if @outer_factors_from(reading) is some(factors) { return factors }
+  }
+
+  none
+}
+
+// Finds the vectors in `reading`, and returns them only if they rebuild this value.
+fn Multivector.outer_factors_from(self, reading: Multivector<S>) -> OuterFactors<S>?
+    fails S.Failure {
   pivot = @largest_term()
   var factors = OuterFactors {
     scale: S.one(),
-    vectors: try @spanning_vectors(pivot.blade, pivot.coefficient),
+    vectors: try reading.spanning_vectors(pivot.blade, pivot.coefficient),
   }
 
   unscaled = factors.product(@algebra).at(pivot.blade)

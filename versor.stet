@@ -3,7 +3,7 @@
 part of multivector
 
 // A value that has been checked to act as a series of reflections. Any multiple of it acts alike,
-// so `value` is only a multiple of the one that it was made from.
+// so `value` is only a multiple of the one that it was made from, less any stray specks.
 pub type Versor<S: Scalar> {
   pub readonly value: Multivector<S>,
   reverse: Multivector<S>,
@@ -39,9 +39,12 @@ pub fn Multivector.apply(self, target: Multivector<S>) -> Multivector<S>
 // Nothing has to have unit length.
 pub fn Versor.new(value: Multivector<S>) -> Versor<S> fails VersorError | S.Failure {
   if not value.is_finite() { fail :not_a_versor }
-  reduced = value.reduced()
-  if not reduced.acts_like_a_product_of_vectors() { fail :not_a_versor }
-  Versor.from_reduced(reduced)
+  for reading in value.readings(parity) {
+    reduced = reading.reduced()
+    if reduced.acts_like_a_product_of_vectors() { return Versor.from_reduced(reduced) }
+  }
+
+  fail :not_a_versor
 }
 
 // Moves a value of any grade, by moving each of the vectors that it's made of.
@@ -75,10 +78,12 @@ fn Versor.from_reduced(take value: Multivector<S>) -> Versor<S> fails VersorErro
   Versor { value, reverse, squared_norm }
 }
 
-// A product of vectors is all even or all odd, gives a scalar when it's multiplied by its reverse,
-// and takes vectors to vectors.
+// The grades of a product of vectors are all even or all odd.
+fn parity(grade: Int) -> Int { grade % 2 }
+
+// Tests a value whose grades have one parity. A product of vectors gives a scalar when it's
+// multiplied by its reverse, and takes vectors to vectors.
 fn Multivector.acts_like_a_product_of_vectors(self) -> Bool fails S.Failure {
-  if not (@even_part().is_zero() or @odd_part().is_zero()) { return false }
   reverse = @reversed()
   if not @is_rounding_error(reverse, @times(reverse).without_scalar()) { return false }
   basis.axes_in(@algebra.whole()).all(axis => {
