@@ -78,3 +78,17 @@ test "a product of axes is factored into those axes" {
   factors = samples.with_squares<Int>([:one; 6]).pseudoscalar().geometric_factors()
   expect factors is some(found) and "{found.vectors}" == "[f, e, d, c, b, a]"
 }
+
+test "a product has factors however long its coordinate on a null axis is" {
+  space = samples.with_squares<F64>([:zero, :minus_one, :minus_one, :one, :one, :one])
+  length = F64(10.0).powi(each(0..=15))
+  value = samples.geometric_product(space, [
+    space.vector([0.0, 1.0, 0.0, 0.0, 1.0, 0.0]),
+    space.vector([0.0, 0.0, 1.0, 0.0, 0.0, 1.0]),
+    space.vector([length, 1.0, 0.0, 0.0, 0.0, 0.0]),
+    space.axis("d"),
+    space.vector([0.0, 0.0, 0.0, 1.0, 1.0, 2.0]),
+  ])
+  factors = value.geometric_factors() else panic("a product has factors")
+  expect samples.is_close(factors.product(space), value, 2e-10 * length)
+}
