@@ -41,20 +41,50 @@ fn Multivector.geometric_factors_from(self, reading: Multivector<S>) -> Geometri
   // do.
   spare_axes = basis.axes_in(@algebra.whole() & ~(@algebra.metric.null | @largest_term().blade))
   spares = spare_axes.map(axis => @algebra.unit(axis))
-  for count in 0..=spares.size {
-    if @factors_ending_in(reading, spares[..count]) is some(factors) { return factors }
+  for unit in reading.null_units() {
+    rescaled = reading.map_null_axes(amount => amount.divided_by(unit).0)
+    for count in 0..=spares.size {
+      last = spares[..count]
+      found = rescaled.times(@algebra.product_of(last)).find_vectors() else continue
+      var vectors = found.map(vector => vector.map_null_axes(amount => amount.times(unit)))
+      vectors.extend(last)
+      if @factors_of(vectors) is some(factors) { return factors }
+    }
   }
 
   none
 }
 
-fn Multivector.factors_ending_in(
-  self,
-  reading: Multivector<S>,
-  last: [Multivector<S>],
-) -> GeometricFactors<S>? fails S.Failure {
-  var vectors = try reading.times(@algebra.product_of(last)).find_vectors()
-  vectors.extend(last)
+// The units in which to try measuring the null axes. Any unit has the same products. But if their
+// terms are far larger than the rest, the search may pick a mirror that's nearly null and lose its
+// digits, and too large a unit magnifies their rounding error. So this doubles the unit until the
+// terms are even, if the scalars can always divide.
+fn Multivector.null_units(self) -> List<S> fails S.Failure {
+  var units: List<S> = [S.one()], unit = S.one()
+  fewest = @terms.map(term => @null_axes_of(term)).min() else return units
+  (near, far) = (@up_to_null_axes(fewest).largest(), @up_to_null_axes(fewest + 1).largest())
+  if near.divided_by(far).1 != S.zero() { return units }
+  while far.is_larger(near.times(unit)) {
+    unit = unit.plus(unit)
+    units.push(unit)
+  }
+
+  units
+}
+
+// Changes each coefficient once for each null axis in its term.
+fn Multivector.map_null_axes(self, change: fn(S) -> S fails S.Failure) -> Multivector<S>
+    fails S.Failure {
+  @map(term => {
+    var coefficient = term.coefficient
+    for _ in 0..@null_axes_of(term) { coefficient = change(coefficient) }
+    coefficient
+  })
+}
+
+// Returns `vectors` as factors, if a multiple of their product rebuilds this value.
+fn Multivector.factors_of(self, take vectors: List<Multivector<S>>) -> GeometricFactors<S>?
+    fails S.Failure {
   factors = try @with_scale(vectors)
   rebuilt = factors.product(@algebra) catch NotWhole(_) { return none }
   if rebuilt.is_close_to(self) { factors } else { none }
