@@ -92,3 +92,15 @@ test "a product has factors however long its coordinate on a null axis is" {
   factors = value.geometric_factors() else panic("a product has factors")
   expect samples.is_close(factors.product(space), value, 2e-10 * length)
 }
+
+test "a null product has factors when its first vector is long on two null axes" {
+  space = samples.with_squares<F64>([:one, :minus_one, :zero, :one, :zero])
+  length = F64(2.0).powi(each(0..50))
+  value = samples.geometric_product(space, [
+    space.vector([1.0, 0.0, -3.0 * length, 1.0, length]),
+    space.vector([2.0, 1.0, 0.0, -1.0, 0.0]),
+    space.vector([-2.0, 2.0, 0.0, 0.0, 0.0]),
+  ])
+  factors = value.geometric_factors() else panic("a product has factors")
+  expect samples.is_close(factors.product(space), value, 18e-10 * length)
+}
