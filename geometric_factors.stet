@@ -41,18 +41,34 @@ fn Multivector.geometric_factors_from(self, reading: Multivector<S>) -> Geometri
   // do.
   spare_axes = basis.axes_in(@algebra.whole() & ~(@algebra.metric.null | @largest_term().blade))
   spares = spare_axes.map(axis => @algebra.unit(axis))
-  for unit in reading.null_units() {
-    rescaled = reading.map_null_axes(amount => amount.divided_by(unit).0)
-    for count in 0..=spares.size {
-      last = spares[..count]
-      found = rescaled.times(@algebra.product_of(last)).find_vectors() else continue
-      var vectors = found.map(vector => vector.map_null_axes(amount => amount.times(unit)))
-      vectors.extend(last)
-      if @factors_of(vectors) is some(factors) { return factors }
+
+  // Taking mirrors off one end may leave two long vectors, whose product has to cancel more finely
+  // than floats can, where the other end leaves one.
+  for is_reversed in [false, true] {
+    start = if is_reversed { reading.reversed() } else { reading }
+    for unit in reading.null_units() {
+      for count in 0..=spares.size {
+        var vectors = start.find_vectors_ending_in(spares[..count], unit) else continue
+        if is_reversed { vectors.reverse() }
+        if @factors_of(vectors) is some(factors) { return factors }
+      }
     }
   }
 
   none
+}
+
+// Measures the null axes in `unit` while it searches.
+fn Multivector.find_vectors_ending_in(
+  self,
+  last: [Multivector<S>],
+  unit: S,
+) -> List<Multivector<S>>? fails S.Failure {
+  rescaled = @map_null_axes(amount => amount.divided_by(unit).0)
+  found = try rescaled.times(@algebra.product_of(last)).find_vectors()
+  var vectors = found.map(vector => vector.map_null_axes(amount => amount.times(unit)))
+  vectors.extend(last)
+  vectors
 }
 
 // The units in which to try measuring the null axes. Any unit has the same products. But if their
