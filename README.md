@@ -56,7 +56,7 @@ A product takes time for each pair of terms, so the number of terms matters more
 | `F64`, `F32` | Rounded. Inverses, versors and factors put up with an error of 1e-10, or 1e-4 for F32, relative to the largest numbers involved. |
 | Your own | Give it a line for the trait `Scalar`, from `geometry/multivector/scalar`, as tests/modular.tests does for the integers modulo five. |
 
-With floats, a product such as `m.times(v).times(m)` often has a *speck* of rounding in another grade. A speck is a term that's within the error above of zero, relative to the largest term that has no more axes squaring to zero than it has. A value with specks tests, factors, reflects and rotates as it would without them, to within that error, and a larger stray term is refused. So `1e-17 + x^y` is a blade, but the long translation `1 + 1e12 x^w` isn't. Exact scalars have no specks. Sums, products, `==` and printing keep every term.
+With floats, a product such as `m.times(v).times(m)` often has a *speck* of rounding in another grade. A speck is a term that's within the error above of zero, relative to the largest term that has no more axes squaring to zero than it has. A value with specks tests, factors, reflects and rotates as it would without them, to within that error, and a larger stray term is refused, but for the exceptions at the top of NOTES.md. So `1e-17 + x^y` is a blade, but the long translation `1 + 1e12 x^w` isn't. Exact scalars have no specks. Sums, products, `==` and printing keep every term.
 
 ## How sure it is
 
