@@ -27,5 +27,6 @@
 - A vector reflects in the mirror at right angles to it. `apply` refuses a value that has no inverse, or that doesn't act as a product of vectors does.
 - Specks of a value's own grade, or for a product of vectors its own parity, are kept if it passes with them, so a very small turn still turns. Otherwise they're all dropped together. So a value may be refused if it needs some specks and is spoiled by others, which takes both to be near the promised error.
 - A value with an infinity or a NaN has no inverse or factors, and isn't a versor. Nor has a float value an inverse if it's within rounding error of having none.
+- With floats, a strong boost magnifies rounding. `apply` loses about as many digits as the versor's largest coefficient, squared, has over its squared norm, which can be more than the promised error.
 - With floats, `geometric_factors` may miss the factors of a product that has no inverse and is millions long on two or more null axes. That falls short of rule 8, and no mend is known.
 - With scalars in which 2 or 3 is zero, `geometric_factors` may miss factors that exist.

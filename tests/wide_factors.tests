@@ -109,6 +109,29 @@ test "a product of vectors has exact factors" (seed: u64, rows: List<Coordinates
   expect rebuilt == value.scaled(factors.divisor)
 }
 
+fn largest(value: Multivector<F64>) -> F64 {
+  value.components().map(part => part.coefficient.abs()).max() else 0.0
+}
+
+// Expects an inverse that multiplies back to one, to within the promised error.
+fn expect_inverse(value: Multivector<F64>) {
+  inverse = value.inverse() else panic("it has an inverse")
+  tolerance = 1e-10 * largest(value) * largest(inverse)
+  expect samples.is_close(value.times(inverse), value.algebra.one(), tolerance)
+}
+
+test "a strong boost in floats has an inverse, whatever the order of its axes" {
+  rows: List<Coordinates> = [
+    [0, -2, -1, -2, 0, 0],
+    [0, -2, -2, 1, 0, 0],
+    [-2, -2, 3, 0, 0, 0],
+    [0, 0, 1, 0, -1, 0],
+  ]
+  spaces = Embedding<F64>.new(3)
+  boost = spaces.product(rows).scaled(0.1)
+  expect_inverse(each(boost, spaces.widen(boost)))
+}
+
 test "floats with a speck on the last axes are inverted, applied and factored" (
   seed: u64,
   rows: List<Coordinates>,
@@ -121,21 +144,21 @@ test "floats with a speck on the last axes are inverted, applied and factored" (
   speck = space.pseudoscalar().scaled(1e-15)
   if not blade.is_zero() {
     factors = spaces.widen(blade).plus(speck).outer_factors() else panic("a blade has factors")
-    expect samples.is_close(factors.product(space), spaces.widen(blade), 1e-7)
+    expect samples.is_close(factors.product(space), spaces.widen(blade), 1e-10 * largest(blade))
   }
 
   if product.is_zero() { return }
   value = spaces.widen(product).plus(speck)
   factors = value.geometric_factors() else panic("a product has factors")
-  expect samples.is_close(factors.product(space), value, 1e-7)
+  expect samples.is_close(factors.product(space), value, 1e-10 * largest(value))
 
-  inverse = product.inverse() else return
-  found = spaces.widen(product).inverse() else panic("it has one in the small algebra")
-  expect samples.is_close(found, spaces.widen(inverse), 1e-7)
+  if product.inverse() is none { return }
+  expect_inverse(spaces.widen(product))
   point = samples.vector(spaces.small, [1, 2, 3, -1, -2, -3])
-  expect samples.is_close(
-    value.apply(spaces.widen(point)),
-    spaces.widen(product.apply(point)),
-    1e-7,
-  )
+  moved = spaces.widen(product.apply(point))
+
+  // A strong boost's norm is a small difference of large squares, which magnifies their rounding.
+  magnification = largest(product).powi(2) / product.scalar_product(product.reversed()).abs()
+  tolerance = 1e-13 * magnification * largest(moved)
+  expect samples.is_close(value.apply(spaces.widen(point)), moved, tolerance)
 }
