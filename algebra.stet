@@ -86,22 +86,34 @@ pub fn Algebra.term(self, coefficient: S, names: [Str]) -> Multivector<S>
 pub fn Algebra.pseudoscalar(self) -> Multivector<S> { @unit(@whole()) }
 
 fn Algebra.of(self, take sum: List<Term<S>>) -> Multivector<S> {
+  proved require terms.is_ordered(sum), terms.is_within(sum, @whole())
+
   Multivector { algebra: self, terms: sum }
 }
 
-fn Algebra.unit(self, blade: Blade) -> Multivector<S> { @of(terms.single(blade, S.one())) }
+fn Algebra.unit(self, blade: Blade) -> Multivector<S> {
+  proved require basis.is_within(blade, @whole())
+
+  @of(terms.single(blade, S.one()))
+}
 
 fn Algebra.whole(self) -> Blade { basis.first_axes(@dimension()) }
 
 fn Algebra.find_axis(self, name: Str) -> Blade fails AxisError {
+  claim if succeeds { basis.is_within(result, @whole()) }
+
   index = @declared.find_where(axis => axis.name == name) else fail :unknown_axis(name)
   basis.axis(index)
 }
 
 // Also returns whether it takes an odd number of swaps to put the names in their declared order.
 fn Algebra.blade_of(self, names: [Str]) -> (Blade, Bool) fails AxisError {
+  claim if succeeds { basis.is_within(result.0, @whole()) }
+
   var blade: Blade = 0, is_swapped = false
   for name in names {
+    invariant basis.is_within(blade, @whole())
+
     axis = @find_axis(name)
     if blade & axis != 0 { fail :repeated_axis(name) }
     if basis.outer_sign(blade, axis) < 0 { is_swapped = not is_swapped }

@@ -31,8 +31,16 @@ fn Multivector.complement(self, sign: fn(Blade, Blade) -> Int) -> Multivector<S>
   var found = List<Term<S>>()
 
   // Taking complements reverses the order of the blades.
-  for term in reverse @terms {
+  for at, term in reverse @terms {
+    invariant found.size == @terms.size - at
+    invariant every i in 0..found.size {
+      found[i].blade == whole - @terms[@terms.size - 1 - i].blade
+    }
+
+    invariant terms.is_within(found, whole)
+
     blade = term.blade ^ whole
+    proof basis.axes_come_off(term.blade, whole)
     found.push(Term {
       blade,
       coefficient: term.coefficient.negated_if(sign(term.blade, blade) < 0),

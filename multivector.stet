@@ -13,6 +13,9 @@ import ./scalar { Scalar }
 
 // A sum of scalars, directions, oriented areas, volumes and so on.
 pub type Multivector<S: Scalar> { pub readonly algebra: Algebra<S>, terms: List<Term<S>> }
+  // The terms are in order, with no blade twice, and have only the algebra's axes.
+  claim terms.is_ordered(@terms)
+  claim terms.is_within(@terms, basis.first_axes(@algebra.declared.size))
 
 Multivector is Equal
 
@@ -93,9 +96,8 @@ fn Multivector.at(self, blade: Blade) -> S { terms.coefficient_of(@terms, blade)
 // Gives each term a new coefficient, and drops those that become zero.
 fn Multivector.map(self, change: fn(Term<S>) -> S fails S.Failure) -> Multivector<S>
     fails S.Failure {
-  var changed = @terms.map(term => Term { blade: term.blade, coefficient: change(term) })
-  changed.retain(term => term.coefficient != S.zero())
-  @algebra.of(changed)
+  changed = @terms.map(term => Term { blade: term.blade, coefficient: change(term) })
+  @algebra.of(terms.without_zeros(changed))
 }
 
 // These let proved.stet speak of a value's private parts.

@@ -60,9 +60,16 @@ fn Multivector.spanning_vectors(self, pivot: Blade, scale: S) -> List<Multivecto
 // leaves of a blade is a smaller blade that lies in it.
 fn Multivector.strip(self, axes: Blade) -> Multivector<S> fails S.Failure {
   var found = List<Term<S>>()
-  for term in @terms {
+  for at, term in @terms {
+    invariant terms.is_ordered(found), terms.is_within(found, @algebra.whole())
+    invariant every earlier in found {
+      every i in at..@terms.size { earlier.blade + Int(axes) < @terms[i].blade }
+    }
+
     if term.blade & axes != axes { continue }
     blade = term.blade ^ axes
+    proof basis.axes_come_off(axes, term.blade)
+    prove basis.is_within(blade, @algebra.whole())
     found.push(Term {
       blade,
       coefficient: term.coefficient.negated_if(basis.outer_sign(blade, axes) < 0),

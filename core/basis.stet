@@ -31,6 +31,8 @@ pub fn first_axes(count: Int) -> Blade {
 
 // Returns each axis of a blade as a blade of its own, in order.
 pub fn axes_in(blade: Blade) -> List<Blade> {
+  claim every found in result { is_within(found, blade) }
+
   var axes = List<Blade>()
   for index in 0..blade.bit_width() {
     if blade & axis(index) != 0 { axes.push(axis(index)) }
@@ -38,6 +40,8 @@ pub fn axes_in(blade: Blade) -> List<Blade> {
 
   axes
 }
+
+pub spec fn is_within(blade: Blade, whole: Blade) -> Bool { blade & whole == blade }
 
 pub fn grade(blade: Blade) -> Int { blade.count_ones() }
 

@@ -6,10 +6,18 @@ part proofs/associativity
 import ../scalar { Scalar }
 import ./basis { Blade, Metric, Product }
 
-pub data Term<S: Scalar> { blade: Blade, coefficient: S }
+pub data Term<S> { blade: Blade, coefficient: S }
 
 pub fn single<S: Scalar>(blade: Blade, take coefficient: S) -> List<Term<S>> {
   if coefficient == S.zero() { [] } else { [Term { blade, coefficient }] }
+}
+
+pub fn without_zeros<S: Scalar>(take terms: List<Term<S>>) -> List<Term<S>> {
+  claim if is_ordered(terms) { is_tidy(result) }
+  claim stays_within(terms, terms, result)
+
+  terms.retain(term => term.coefficient != S.zero())
+  terms
 }
 
 pub fn coefficient_of<S: Scalar>(terms: [Term<S>], blade: Blade) -> S {
@@ -18,14 +26,28 @@ pub fn coefficient_of<S: Scalar>(terms: [Term<S>], blade: Blade) -> S {
 }
 
 pub fn add<S: Scalar>(left: [Term<S>], right: [Term<S>]) -> List<Term<S>> fails S.Failure {
+  claim if succeeds { is_tidy(result) and stays_within(left, right, result) }
+
   var totals = Map.of(left, term => (term.blade, term.coefficient))
-  for term in right { add_to(edit totals, term.blade, term.coefficient) }
+  for term in right {
+    invariant keys_stay_within(left, right, totals)
+
+    add_to(edit totals, term.blade, term.coefficient)
+  }
+
   in_order(totals)
 }
 
 pub fn subtract<S: Scalar>(left: [Term<S>], right: [Term<S>]) -> List<Term<S>> fails S.Failure {
+  claim if succeeds { is_tidy(result) and stays_within(left, right, result) }
+
   var totals = Map.of(left, term => (term.blade, term.coefficient))
-  for term in right { subtract_from(edit totals, term.blade, term.coefficient) }
+  for term in right {
+    invariant keys_stay_within(left, right, totals)
+
+    subtract_from(edit totals, term.blade, term.coefficient)
+  }
+
   in_order(totals)
 }
 
@@ -35,10 +57,12 @@ pub fn multiply<S: Scalar>(
   left: [Term<S>],
   right: [Term<S>],
 ) -> List<Term<S>> fails S.Failure {
+  claim if succeeds { is_tidy(result) and stays_within(left, right, result) }
   claim if succeeds and S.is_integer { is_product(product, metric, left, right, result) }
 
   var totals = Map<Blade, S>()
   for row, a in left {
+    invariant keys_stay_within(left, right, totals)
     invariant if S.is_integer {
       every blade: Blade {
         held_at(totals, blade) == product_at(product, metric, left[..row], right, blade)
@@ -46,6 +70,7 @@ pub fn multiply<S: Scalar>(
     }
 
     for column, b in right {
+      invariant keys_stay_within(left, right, totals)
       invariant if S.is_integer {
         every blade: Blade {
           held_at(totals, blade)
@@ -88,14 +113,14 @@ fn subtract_from<S: Scalar>(edit totals: Map<Blade, S>, blade: Blade, amount: S)
 }
 
 fn in_order<S: Scalar>(totals: Map<Blade, S>) -> List<Term<S>> {
-  claim if S.is_integer { is_canonical(result) }
+  claim is_tidy(result), every term in result { totals.has(term.blade) }
   claim if S.is_integer {
     every blade: Blade { total_at(result, blade) == held_at(totals, blade) }
   }
 
   var terms = List<Term<S>>()
   for blade, coefficient in totals {
-    invariant every term in terms { not _rest.has(term.blade) }
+    invariant every term in terms { totals.has(term.blade) and not _rest.has(term.blade) }
     invariant every j in 0..terms.size {
       every i in 0..j { terms[i].blade != terms[j].blade }
     }
@@ -132,8 +157,45 @@ pub spec fn is_product<S: Scalar>(
 }
 
 pub spec fn is_canonical<S: Scalar>(terms: [Term<S>]) -> Bool {
-  (every term in terms { term.coefficient.as_int() != 0 }) and every j in 0..terms.size {
+  has_no_zero(terms) and is_ordered(terms)
+}
+
+pub spec fn is_tidy<S: Scalar>(terms: [Term<S>]) -> Bool {
+  is_ordered(terms) and (not S.is_integer or has_no_zero(terms))
+}
+
+spec fn has_no_zero<S: Scalar>(terms: [Term<S>]) -> Bool {
+  every term in terms { term.coefficient.as_int() != 0 }
+}
+
+pub spec fn is_ordered<S>(terms: [Term<S>]) -> Bool {
+  every j in 0..terms.size {
     every i in 0..j { terms[i].blade < terms[j].blade }
+  }
+}
+
+pub spec fn is_within<S>(terms: [Term<S>], whole: Blade) -> Bool {
+  every term in terms { basis.is_within(term.blade, whole) }
+}
+
+// The answer has no axis that both of the others lack.
+spec fn stays_within<S: Scalar>(left: [Term<S>], right: [Term<S>], answer: [Term<S>]) -> Bool {
+  every whole: Blade {
+    if is_within(left, whole) and is_within(right, whole) { is_within(answer, whole) }
+  }
+}
+
+spec fn keys_stay_within<S: Scalar>(
+  left: [Term<S>],
+  right: [Term<S>],
+  totals: Map<Blade, S>,
+) -> Bool {
+  every whole: Blade {
+    if is_within(left, whole) and is_within(right, whole) {
+      every blade: Blade {
+        if totals.has(blade) { basis.is_within(blade, whole) }
+      }
+    }
   }
 }
 

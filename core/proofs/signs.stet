@@ -82,3 +82,10 @@ proof fn axes_go_in_order(a: Blade, b: Blade) {
   prove (a & b != 0) == (a == b) by bits
   prove is_odd(b) by bits
 }
+
+// Taking some axes out of a blade subtracts their bits.
+pub proof fn axes_come_off(axes: Blade, blade: Blade) {
+  require is_within(axes, blade)
+
+  claim axes ^ blade == blade - axes, blade ^ axes == blade - axes, is_within(axes ^ blade, blade)
+}
