@@ -58,7 +58,11 @@ pub fn Algebra.zero(self) -> Multivector<S> { @of([]) }
 
 pub fn Algebra.one(self) -> Multivector<S> { @unit(0) }
 
-pub fn Algebra.scalar(self, take value: S) -> Multivector<S> { @of(terms.single(0, value)) }
+pub fn Algebra.scalar(self, take value: S) -> Multivector<S> {
+  claim if S.is_integer { result.is_exactly(self, dense.scalar(value.as_int())) }
+
+  @of(terms.single(0, value))
+}
 
 // Returns the unit vector along an axis.
 pub fn Algebra.axis(self, name: Str) -> Multivector<S> fails AxisError { @unit(@find_axis(name)) }
@@ -67,8 +71,24 @@ pub fn Algebra.axis(self, name: Str) -> Multivector<S> fails AxisError { @unit(@
 pub fn Algebra.vector(self, coordinates: [S]) -> Multivector<S> {
   require coordinates.size == @dimension()
 
+  claim if S.is_integer {
+    every index, coefficient in coordinates {
+      result.exact().at(basis.axis(index)) == coefficient.as_int()
+    }
+  }
+
+  claim every term in result.terms { basis.is_axis(term.blade) }
+
   var found = List<Term<S>>()
   for index, coefficient in coordinates {
+    invariant terms.is_ordered(found), terms.is_within(found, @whole())
+    invariant every term in found { basis.is_axis(term.blade) and term.blade < 1 << index }
+    invariant if S.is_integer {
+      every at, given in coordinates {
+        terms.total_at(found, basis.axis(at)) == if at < index { given.as_int() } else { 0 }
+      }
+    }
+
     if coefficient != S.zero() { found.push(Term { blade: basis.axis(index), coefficient }) }
   }
 
@@ -78,6 +98,14 @@ pub fn Algebra.vector(self, coordinates: [S]) -> Multivector<S> {
 // Returns a multiple of the product of some different axes, as in `term(3, ["x", "y"])`.
 pub fn Algebra.term(self, coefficient: S, names: [Str]) -> Multivector<S>
     fails AxisError | S.Failure {
+  claim if succeeds and S.is_integer {
+    @blade_of(names) returns (blade, is_swapped)
+      and result.is_exactly(
+        self,
+        dense.term((if is_swapped { -1 } else { 1 }) * coefficient.as_int(), blade),
+      )
+  }
+
   (blade, is_swapped) = @blade_of(names)
   @of(terms.single(blade, coefficient.negated_if(is_swapped)))
 }

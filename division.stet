@@ -5,15 +5,34 @@ part of multivector
 
 // Returns none if the divisor is zero, or if any coefficient would leave a remainder.
 pub fn Multivector.divided_by(self, divisor: S) -> Multivector<S>? fails S.Failure {
-  if divisor == S.zero() { return none }
-  var is_exact = true
-  quotients = @map(term => {
-    (quotient, remainder) = term.coefficient.divided_by(divisor)
-    if remainder != S.zero() { is_exact = false }
-    quotient
-  })
+  claim if succeeds and S.is_integer and result is some(quotient) {
+    divisor.as_int() != 0
+      and quotient.is_in(@algebra)
+      and quotient.exact().scaled(divisor.as_int()).matches(@exact())
+  }
 
-  if is_exact { quotients } else { none }
+  claim if succeeds and S.is_integer and result is none {
+    divisor.as_int() == 0 or any blade: Blade { @exact().at(blade) % divisor.as_int() != 0 }
+  }
+
+  if divisor == S.zero() { return none }
+  proof terms.totals_are_coefficients(@terms)
+  var quotients = List<Term<S>>()
+  quotients.reserve(@terms.size)
+  for at, term in @terms {
+    invariant quotients.size == at, every i in 0..at { quotients[i].blade == @terms[i].blade }
+    invariant if S.is_integer {
+      every blade: Blade {
+        divisor.as_int() * terms.total_at(quotients, blade) == terms.total_at(@terms[..at], blade)
+      }
+    }
+
+    (quotient, remainder) = term.coefficient.divided_by(divisor)
+    if remainder != S.zero() { return none }
+    quotients.push(Term { blade: term.blade, coefficient: quotient })
+  }
+
+  @algebra.of(terms.without_zeros(quotients))
 }
 
 fn Multivector.largest_term(self) -> Term<S> {

@@ -8,6 +8,7 @@ pub module
 part algebra, products, grades, duals, division, inverse, versor, outer_factors, geometric_factors
 
 import ./core/basis { Blade, Metric, Product }
+import ./core/dense { Dense }
 import ./core/terms { Term }
 import ./scalar { Scalar }
 
@@ -63,16 +64,31 @@ pub fn Multivector.components(self) -> List<Component<S>> {
 // Returns the coefficient of the outer product of these axes, so ["y", "x"] gives minus what
 // ["x", "y"] does.
 pub fn Multivector.coefficient(self, names: [Str]) -> S fails AxisError | S.Failure {
+  claim if succeeds and S.is_integer {
+    @algebra.blade_of(names) returns (blade, is_swapped)
+      and result.as_int() == (if is_swapped { -1 } else { 1 }) * @exact().at(blade)
+  }
+
   (blade, is_swapped) = @algebra.blade_of(names)
   @at(blade).negated_if(is_swapped)
 }
 
-pub fn Multivector.scalar_part(self) -> S { @at(0) }
+pub fn Multivector.scalar_part(self) -> S {
+  claim if S.is_integer { result.as_int() == @exact().at(0) }
+
+  @at(0)
+}
 
 pub fn Multivector.is_zero(self) -> Bool { @terms.is_empty() }
 
 pub fn Multivector.plus(self, other: Multivector<S>) -> Multivector<S> fails S.Failure {
   require @algebra == other.algebra
+
+  claim if succeeds and S.is_integer {
+    every blade: Blade {
+      result.exact().at(blade) == @exact().at(blade) + other.exact().at(blade)
+    }
+  }
 
   @algebra.of(terms.add(@terms, other.terms))
 }
@@ -80,14 +96,26 @@ pub fn Multivector.plus(self, other: Multivector<S>) -> Multivector<S> fails S.F
 pub fn Multivector.minus(self, other: Multivector<S>) -> Multivector<S> fails S.Failure {
   require @algebra == other.algebra
 
+  claim if succeeds and S.is_integer {
+    every blade: Blade {
+      result.exact().at(blade) == @exact().at(blade) - other.exact().at(blade)
+    }
+  }
+
   @algebra.of(terms.subtract(@terms, other.terms))
 }
 
 pub fn Multivector.negated(self) -> Multivector<S> fails S.Failure {
+  claim if succeeds and S.is_integer { result.is_exactly(@algebra, @exact().scaled(-1)) }
+
   @map(term => term.coefficient.negated())
 }
 
 pub fn Multivector.scaled(self, factor: S) -> Multivector<S> fails S.Failure {
+  claim if succeeds and S.is_integer {
+    result.is_exactly(@algebra, @exact().scaled(factor.as_int()))
+  }
+
   @map(term => term.coefficient.times(factor))
 }
 
@@ -96,8 +124,39 @@ fn Multivector.at(self, blade: Blade) -> S { terms.coefficient_of(@terms, blade)
 // Gives each term a new coefficient, and drops those that become zero.
 fn Multivector.map(self, change: fn(Term<S>) -> S fails S.Failure) -> Multivector<S>
     fails S.Failure {
+  claim if succeeds { result.is_in(@algebra) }
+
+  claim if succeeds and S.is_integer {
+    every blade: Blade {
+      (@exact().at(blade) == 0 and result.exact().at(blade) == 0) or any term in @terms {
+        term.blade == blade
+          and term.coefficient.as_int() == @exact().at(blade)
+          and change(term) returns changed
+          and changed.as_int() == result.exact().at(blade)
+      }
+    }
+  }
+
   changed = @terms.map(term => Term { blade: term.blade, coefficient: change(term) })
+  proof {
+    terms.totals_are_coefficients(@terms)
+    terms.totals_are_coefficients(changed)
+  }
+
   @algebra.of(terms.without_zeros(changed))
+}
+
+// What a value of integers stands for. The claims that name this say that an answer is what
+// arithmetic with no limit gives, so it can't have been wrapped or rounded.
+internal spec fn Multivector.exact(self) -> Dense { terms.exact(@terms) }
+
+internal spec fn Multivector.is_exactly(self, algebra: Algebra<S>, meaning: Dense) -> Bool {
+  @is_in(algebra) and @exact().matches(meaning)
+}
+
+// It has no term that's zero either, so equal values are `==`.
+internal spec fn Multivector.is_in(self, algebra: Algebra<S>) -> Bool {
+  identical(@algebra, algebra) and terms.is_tidy(@terms)
 }
 
 // These let proved.stet speak of a value's private parts.

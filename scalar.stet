@@ -31,6 +31,10 @@ pub trait Scalar: Owned + Copy + Equal + Shown {
   // Returns the quotient, and a remainder that's smaller than the divisor, which is never zero. A
   // type that can always divide returns a remainder of zero.
   divided_by(self, divisor: Self) -> (Self, Self) fails Self.Failure uses nothing
+    claim if succeeds and Self.is_integer {
+      result.0.as_int() * divisor.as_int() + result.1.as_int() == @as_int()
+        and result.1.as_int().abs() < divisor.as_int().abs()
+    }
 
   // Whether this is further from zero than `other`. It picks what to divide by, so a type that
   // rounds has to provide it.

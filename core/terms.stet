@@ -1,36 +1,59 @@
 // Sparse sums of basis blades. A sum is kept in order of its blades, with no blade twice and no
 // coefficient of zero, so that equal values have equal lists.
 
-part proofs/associativity
+part proofs/associativity, proofs/totals
 
 import ../scalar { Scalar }
 import ./basis { Blade, Metric, Product }
+import ./dense { Dense }
 
 pub data Term<S> { blade: Blade, coefficient: S }
 
 pub fn single<S: Scalar>(blade: Blade, take coefficient: S) -> List<Term<S>> {
+  claim is_tidy(result), every term in result { term.blade == blade }
+  claim if S.is_integer {
+    exact(result).matches(dense.term(coefficient.as_int(), blade))
+  }
+
   if coefficient == S.zero() { [] } else { [Term { blade, coefficient }] }
 }
 
 pub fn without_zeros<S: Scalar>(take terms: List<Term<S>>) -> List<Term<S>> {
   claim if is_ordered(terms) { is_tidy(result) }
   claim stays_within(terms, terms, result)
+  claim if S.is_integer {
+    every blade: Blade { total_at(result, blade) == total_at(terms, blade) }
+  }
 
   terms.retain(term => term.coefficient != S.zero())
   terms
 }
 
 pub fn coefficient_of<S: Scalar>(terms: [Term<S>], blade: Blade) -> S {
+  claim if S.is_integer and is_ordered(terms) { result.as_int() == total_at(terms, blade) } by {
+    totals_are_coefficients(terms)
+  }
+
   at = terms.partition_point(term => term.blade < blade)
   if terms.get(at) is some(term) and term.blade == blade { term.coefficient } else { S.zero() }
 }
 
 pub fn add<S: Scalar>(left: [Term<S>], right: [Term<S>]) -> List<Term<S>> fails S.Failure {
   claim if succeeds { is_tidy(result) and stays_within(left, right, result) }
+  claim if succeeds and S.is_integer and is_ordered(left) {
+    every blade: Blade {
+      total_at(result, blade) == total_at(left, blade) + total_at(right, blade)
+    }
+  }
 
-  var totals = Map.of(left, term => (term.blade, term.coefficient))
-  for term in right {
+  var totals = as_totals(left)
+  for at, term in right {
     invariant keys_stay_within(left, right, totals)
+    invariant if S.is_integer and is_ordered(left) {
+      every blade: Blade {
+        held_at(totals, blade) == total_at(left, blade) + total_at(right[..at], blade)
+      }
+    }
 
     add_to(edit totals, term.blade, term.coefficient)
   }
@@ -40,10 +63,20 @@ pub fn add<S: Scalar>(left: [Term<S>], right: [Term<S>]) -> List<Term<S>> fails 
 
 pub fn subtract<S: Scalar>(left: [Term<S>], right: [Term<S>]) -> List<Term<S>> fails S.Failure {
   claim if succeeds { is_tidy(result) and stays_within(left, right, result) }
+  claim if succeeds and S.is_integer and is_ordered(left) {
+    every blade: Blade {
+      total_at(result, blade) == total_at(left, blade) - total_at(right, blade)
+    }
+  }
 
-  var totals = Map.of(left, term => (term.blade, term.coefficient))
-  for term in right {
+  var totals = as_totals(left)
+  for at, term in right {
     invariant keys_stay_within(left, right, totals)
+    invariant if S.is_integer and is_ordered(left) {
+      every blade: Blade {
+        held_at(totals, blade) == total_at(left, blade) - total_at(right[..at], blade)
+      }
+    }
 
     subtract_from(edit totals, term.blade, term.coefficient)
   }
@@ -96,6 +129,17 @@ pub fn multiply<S: Scalar>(
   }
 
   in_order(totals)
+}
+
+fn as_totals<S: Scalar>(terms: [Term<S>]) -> Map<Blade, S> {
+  claim keys_stay_within(terms, terms, result)
+  claim if is_ordered(terms) {
+    every blade: Blade { held_at(result, blade) == total_at(terms, blade) }
+  } by {
+    totals_are_coefficients(terms)
+  }
+
+  Map.of(terms, term => (term.blade, term.coefficient))
 }
 
 fn add_to<S: Scalar>(edit totals: Map<Blade, S>, blade: Blade, amount: S) fails S.Failure {
@@ -197,6 +241,14 @@ spec fn keys_stay_within<S: Scalar>(
       }
     }
   }
+}
+
+pub spec fn exact<S: Scalar>(terms: [Term<S>]) -> Dense {
+  opaque
+
+  claim every blade: Blade { result.at(blade) == total_at(terms, blade) }
+
+  dense.of(blade => total_at(terms, blade))
 }
 
 pub spec fn total_at<S: Scalar>(terms: [Term<S>], blade: Blade) -> Int {

@@ -1,0 +1,76 @@
+// What a multivector of integers means, for claims to use: a coefficient for every blade, with no
+// limit on its size. Nothing here runs.
+
+import ./basis { Blade }
+
+pub spec data Dense { coefficients: List<Int> } where coefficients.size == 1 << 64
+
+pub spec fn blades() -> [Blade] {
+  opaque
+
+  claim result.size == 1 << 64, every i in 0..result.size { result[i] == i }
+
+  range_list(0, 1 << 64).map(number => u64.of(number) else 0)
+}
+
+pub spec fn Dense.at(self, blade: Blade) -> Int {
+  opaque
+  @coefficients[blade]
+}
+
+pub spec fn of(coefficient: fn(Blade) -> Int) -> Dense {
+  opaque
+
+  claim every blade: Blade { result.at(blade) == coefficient(blade) }
+
+  Dense { coefficients: blades().map(blade => coefficient(blade)) }
+}
+
+pub spec fn term(amount: Int, place: Blade) -> Dense {
+  opaque
+
+  claim every blade: Blade {
+    result.at(blade) == if blade == place { amount } else { 0 }
+  }
+
+  of(blade => if blade == place { amount } else { 0 })
+}
+
+pub spec fn scalar(amount: Int) -> Dense { term(amount, 0) }
+
+pub spec fn Dense.plus(self, other: Dense) -> Dense {
+  opaque
+
+  claim every blade: Blade { result.at(blade) == @at(blade) + other.at(blade) }
+
+  of(blade => @at(blade) + other.at(blade))
+}
+
+pub spec fn Dense.scaled(self, factor: Int) -> Dense {
+  opaque
+
+  claim every blade: Blade { result.at(blade) == factor * @at(blade) }
+
+  of(blade => factor * @at(blade))
+}
+
+pub spec fn Dense.minus(self, other: Dense) -> Dense { @plus(other.scaled(-1)) }
+
+// This is `==`, in a form that can be proved a blade at a time.
+pub spec fn Dense.matches(self, other: Dense) -> Bool {
+  claim result == (self == other) by {
+    if result { equal_by_blades(self, other) }
+  }
+
+  every blade: Blade { @at(blade) == other.at(blade) }
+}
+
+proof fn equal_by_blades(x: Dense, y: Dense) {
+  require every blade: Blade { x.at(blade) == y.at(blade) }
+
+  claim x == y
+
+  prove every i in 0..1 << 64 { x.coefficients[i] == y.coefficients[i] } by {
+    prove x.at(u64(i)) == y.at(u64(i))
+  }
+}
