@@ -1,7 +1,7 @@
 // What a multivector of integers means, for claims to use: a coefficient for every blade, with no
 // limit on its size. Nothing here runs.
 
-import ./basis { Blade }
+import ./basis { Blade, Metric, Product }
 
 pub spec data Dense { coefficients: List<Int> } where coefficients.size == 1 << 64
 
@@ -56,6 +56,92 @@ pub spec fn Dense.scaled(self, factor: Int) -> Dense {
 
 pub spec fn Dense.minus(self, other: Dense) -> Dense { @plus(other.scaled(-1)) }
 
+// Each blade of this value reaches `blade` from just one blade of the other.
+pub spec fn Dense.multiplied(self, product: Product, metric: Metric, other: Dense) -> Dense {
+  opaque
+
+  claim every blade: Blade {
+    result.at(blade) == @product_at(product, metric, other, blade)
+  }
+
+  of(blade => @product_at(product, metric, other, blade))
+}
+
+pub spec fn Dense.product_at(
+  self,
+  product: Product,
+  metric: Metric,
+  other: Dense,
+  blade: Blade,
+) -> Int {
+  opaque
+  blades().sum(left => @at(left) * other.weight(product, metric, left, blade))
+}
+
+// The coefficient of `blade` in the product of the blade `left` and this value.
+pub spec fn Dense.weight(self, product: Product, metric: Metric, left: Blade, blade: Blade) -> Int {
+  opaque
+  basis.sign(product, metric, left, left ^ blade) * @at(left ^ blade)
+}
+
+pub spec fn Dense.times(self, metric: Metric, other: Dense) -> Dense {
+  @multiplied(:geometric, metric, other)
+}
+
+pub spec fn Dense.grade(self, grade: Int) -> Dense {
+  opaque
+
+  claim every blade: Blade {
+    result.at(blade) == if basis.grade(blade) == grade { @at(blade) } else { 0 }
+  }
+
+  of(blade => if basis.grade(blade) == grade { @at(blade) } else { 0 })
+}
+
+pub spec fn Dense.reversed(self) -> Dense {
+  opaque
+
+  claim every blade: Blade {
+    result.at(blade) == if basis.grade(blade) % 4 < 2 { @at(blade) } else { -@at(blade) }
+  }
+
+  of(blade => if basis.grade(blade) % 4 < 2 { @at(blade) } else { -@at(blade) })
+}
+
+pub spec fn Dense.involuted(self) -> Dense {
+  opaque
+
+  claim every blade: Blade {
+    result.at(blade) == if basis.grade(blade) % 2 == 0 { @at(blade) } else { -@at(blade) }
+  }
+
+  of(blade => if basis.grade(blade) % 2 == 0 { @at(blade) } else { -@at(blade) })
+}
+
+pub spec fn Dense.dual(self, whole: Blade) -> Dense {
+  opaque
+
+  claim every blade: Blade {
+    result.at(blade) == basis.outer_sign(blade ^ whole, blade) * @at(blade ^ whole)
+  }
+
+  of(blade => basis.outer_sign(blade ^ whole, blade) * @at(blade ^ whole))
+}
+
+pub spec fn Dense.undual(self, whole: Blade) -> Dense {
+  opaque
+
+  claim every blade: Blade {
+    result.at(blade) == basis.outer_sign(blade, blade ^ whole) * @at(blade ^ whole)
+  }
+
+  of(blade => basis.outer_sign(blade, blade ^ whole) * @at(blade ^ whole))
+}
+
+pub spec fn Dense.is_within(self, whole: Blade) -> Bool {
+  every blade: Blade { @at(blade) == 0 or basis.is_within(blade, whole) }
+}
+
 // This is `==`, in a form that can be proved a blade at a time.
 pub spec fn Dense.matches(self, other: Dense) -> Bool {
   claim result == (self == other) by {
@@ -73,4 +159,12 @@ proof fn equal_by_blades(x: Dense, y: Dense) {
   prove every i in 0..1 << 64 { x.coefficients[i] == y.coefficients[i] } by {
     prove x.at(u64(i)) == y.at(u64(i))
   }
+}
+
+pub proof fn only_one_blade_counts(place: Blade, amount: fn(Blade) -> Int) {
+  require every blade: Blade { blade == place or amount(blade) == 0 }
+
+  claim blades().sum(blade => amount(blade)) == amount(place)
+
+  sum_differs_at(blades(), place, blade => amount(blade), _ => 0)
 }

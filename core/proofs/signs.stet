@@ -89,3 +89,9 @@ pub proof fn axes_come_off(axes: Blade, blade: Blade) {
 
   claim axes ^ blade == blade - axes, blade ^ axes == blade - axes, is_within(axes ^ blade, blade)
 }
+
+pub proof fn complements_have_signs(blade: Blade, whole: Blade) {
+  claim if is_within(blade ^ whole, whole) {
+    outer_sign(blade ^ whole, blade) != 0 and outer_sign(blade, blade ^ whole) != 0
+  }
+}
