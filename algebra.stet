@@ -24,14 +24,40 @@ AxisError is Shown {
 // the same axes in the same order. Every value holds its algebra, so copies share one list.
 pub type Algebra<S: Scalar> { declared: Frozen<List<Axis>>, metric: Metric }
   where declared.size <= basis.max_axes
+  claim has_squares(@metric, @declared.value), has_distinct_names(@declared.value)
+
+// Whatever the scalars, the rule that gives products their signs has each axis's declared square.
+spec fn has_squares(metric: Metric, axes: [Axis]) -> Bool {
+  every index in 0..min(axes.size, basis.max_axes) {
+    (metric.null & basis.axis(index) != 0) == (axes[index].square == :zero)
+      and (metric.negative & basis.axis(index) != 0) == (axes[index].square == :minus_one)
+  }
+}
+
+spec fn has_distinct_names(axes: [Axis]) -> Bool {
+  every j in 0..axes.size {
+    every i in 0..j { axes[i].name != axes[j].name }
+  }
+}
 
 Algebra is Equal
 
 // Declares axes, as in `[("t", :one), ("x", :minus_one)]`. Their order orients the space.
 pub fn Algebra.new(axes: [(Str, Square)]) -> Algebra<S> fails AxisError {
+  claim succeeds
+    == (axes.size <= 64 and every j in 0..axes.size {
+      not axes[j].0.is_blank() and every i in 0..j { axes[i].0 != axes[j].0 }
+    })
+
+  claim if succeeds { are_declared(result.axes(), axes) }
+
   if axes.size > basis.max_axes { fail :too_many_axes(axes.size) }
   var declared = List<Axis>(), metric = Metric { negative: 0, null: 0 }
   for index, (name, square) in axes {
+    invariant are_declared(declared, axes[..index]), has_distinct_names(declared)
+    invariant every i in 0..index { not axes[i].0.is_blank() }
+    invariant has_squares(metric, declared), metric.null | metric.negative < 1 << index
+
     if name.is_blank() { fail :blank_name }
     if declared.any(axis => axis.name == name) { fail :repeated_axis(name) }
     declared.push(Axis { name, square })
@@ -45,8 +71,18 @@ pub fn Algebra.new(axes: [(Str, Square)]) -> Algebra<S> fails AxisError {
   Algebra { declared: Frozen.of(declared), metric }
 }
 
+spec fn are_declared(declared: [Axis], axes: [(Str, Square)]) -> Bool {
+  declared.size == axes.size and every i in 0..axes.size {
+    declared[i].name == axes[i].0 and declared[i].square == axes[i].1
+  }
+}
+
 // Declares axes that all square to one.
 pub fn Algebra.euclidean(names: [Str]) -> Algebra<S> fails AxisError {
+  claim if succeeds {
+    are_declared(result.axes(), names.map(name => (name, Square.one)))
+  }
+
   Algebra<S>.new(names.map(name => (name, Square.one)))
 }
 
@@ -65,7 +101,16 @@ pub fn Algebra.scalar(self, take value: S) -> Multivector<S> {
 }
 
 // Returns the unit vector along an axis.
-pub fn Algebra.axis(self, name: Str) -> Multivector<S> fails AxisError { @unit(@find_axis(name)) }
+pub fn Algebra.axis(self, name: Str) -> Multivector<S> fails AxisError {
+  claim succeeds == any axis in @axes() { axis.name == name }
+  claim every index, axis in @axes() {
+    if succeeds and S.is_integer and axis.name == name {
+      result.is_exactly(self, dense.term(1, basis.axis(index)))
+    }
+  }
+
+  @unit(@find_axis(name))
+}
 
 // Takes one coordinate for each axis, in the order that they were declared.
 pub fn Algebra.vector(self, coordinates: [S]) -> Multivector<S> {
@@ -129,6 +174,12 @@ fn Algebra.whole(self) -> Blade { basis.first_axes(@dimension()) }
 
 fn Algebra.find_axis(self, name: Str) -> Blade fails AxisError {
   claim if succeeds { basis.is_within(result, @whole()) }
+  claim succeeds == any axis in @axes() { axis.name == name }
+  claim if succeeds {
+    every index, axis in @axes() {
+      if axis.name == name { result == basis.axis(index) }
+    }
+  }
 
   index = @declared.find_where(axis => axis.name == name) else fail :unknown_axis(name)
   basis.axis(index)

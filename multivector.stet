@@ -79,7 +79,16 @@ pub fn Multivector.scalar_part(self) -> S {
   @at(0)
 }
 
-pub fn Multivector.is_zero(self) -> Bool { @terms.is_empty() }
+pub fn Multivector.is_zero(self) -> Bool {
+  claim if S.is_integer and result { @exact().matches(dense.scalar(0)) }
+  claim if S.is_integer and terms.is_tidy(@terms) and not result {
+    @exact().at(@terms[0].blade) != 0
+  } by {
+    terms.totals_are_coefficients(@terms)
+  }
+
+  @terms.is_empty()
+}
 
 pub fn Multivector.plus(self, other: Multivector<S>) -> Multivector<S> fails S.Failure {
   require @algebra == other.algebra

@@ -6,9 +6,88 @@ part proofs/dependence
 
 import big { Integer }
 import ./core/basis { Blade }
+import ./core/dense
 import ./core/terms { Term, total_at }
-import ./multivector { Algebra, Multivector }
+import ./multivector { Algebra, Multivector, Square }
 import ./scalar { Scalar }
+
+// The laws below say that two integer values are the same by `is_same`. These show that it's `==`.
+pub proof fn same_ints_are_equal(a: Multivector<Int>, b: Multivector<Int>) {
+  require is_same(a, b)
+
+  claim a == b
+
+  terms.totals_decide_terms(a.term_list(), b.term_list())
+}
+
+pub proof fn same_big_integers_are_equal(a: Multivector<Integer>, b: Multivector<Integer>) {
+  require is_same(a, b)
+
+  claim a == b
+
+  terms.totals_decide_terms(a.term_list(), b.term_list())
+  prove every m: Integer {
+    every n: Integer { (m == n) == (m.value() == n.value()) }
+  } by {
+    m.equals_by_value(n)
+  }
+}
+
+spec fn is_same<S: Scalar>(a: Multivector<S>, b: Multivector<S>) -> Bool {
+  a.is_exactly(b.algebra, b.exact()) and b.is_in(a.algebra)
+}
+
+// An axis that's asked for by its name squares to what was declared for that name.
+pub fn square_of_axis<S: Scalar>(axes: [(Str, Square)], index: Int) -> Multivector<S> {
+  require 0 <= index < axes.size
+
+  spec square = match axes[index].1 {
+    :one => 1
+    :minus_one => -1
+    :zero => 0
+  }
+
+  claim if succeeds and S.is_integer { result.is_exactly(result.algebra, dense.scalar(square)) }
+
+  axis = Algebra<S>.new(axes).axis(axes[index].0)
+  proof {
+    basis.axes_square_as_declared(axis.metric(), index)
+    dense.terms_multiply(axis.metric(), basis.axis(index), basis.axis(index))
+    prove basis.axis(index) ^ basis.axis(index) == 0
+    prove axis.algebra.axes()[index].square == axes[index].1
+    prove basis.sign(:geometric, axis.metric(), basis.axis(index), basis.axis(index)) == square
+    prove if S.is_integer { axis.exact() == dense.term(1, basis.axis(index)) }
+  }
+
+  axis.times(axis)
+}
+
+// Swapping two axes with different names changes the sign of their product, which isn't zero.
+pub fn swapped_axes<S: Scalar>(
+  algebra: Algebra<S>,
+  first: Str,
+  second: Str,
+) -> (Multivector<S>, Multivector<S>) {
+  require first != second
+
+  claim if succeeds and S.is_integer { is_same(result.0, result.1) and not result.0.is_zero() }
+
+  (a, b) = (algebra.axis(first), algebra.axis(second))
+  proof if algebra.axes().find_where(axis => axis.name == first) is some(i)
+      and algebra.axes().find_where(axis => axis.name == second) is some(j) {
+    dense.axes_swap(a.metric(), i, j)
+    prove if S.is_integer {
+      a.exact() == dense.term(1, basis.axis(i)) and b.exact() == dense.term(1, basis.axis(j))
+    }
+  }
+
+  (ab, ba) = (a.times(b), b.times(a))
+  prove if S.is_integer {
+    any blade: Blade { ab.exact().at(blade) != 0 }
+  }
+
+  (ab, ba.negated())
+}
 
 pub fn ints_associate(a: Multivector<Int>, b: Multivector<Int>, c: Multivector<Int>) -> Bool {
   claim if succeeds { result }

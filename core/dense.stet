@@ -1,6 +1,8 @@
 // What a multivector of integers means, for claims to use: a coefficient for every blade, with no
 // limit on its size. Nothing here runs.
 
+part proofs/dense_laws
+
 import ./basis { Blade, Metric, Product }
 
 pub spec data Dense { coefficients: List<Int> } where coefficients.size == 1 << 64
@@ -159,12 +161,4 @@ proof fn equal_by_blades(x: Dense, y: Dense) {
   prove every i in 0..1 << 64 { x.coefficients[i] == y.coefficients[i] } by {
     prove x.at(u64(i)) == y.at(u64(i))
   }
-}
-
-pub proof fn only_one_blade_counts(place: Blade, amount: fn(Blade) -> Int) {
-  require every blade: Blade { blade == place or amount(blade) == 0 }
-
-  claim blades().sum(blade => amount(blade)) == amount(place)
-
-  sum_differs_at(blades(), place, blade => amount(blade), _ => 0)
 }
