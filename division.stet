@@ -73,6 +73,7 @@ fn Multivector.is_negligible(self, scale: S) -> Bool {
 
 // With exact scalars, this means that they're equal.
 fn Multivector.is_close_to(self, other: Multivector<S>) -> Bool fails S.Failure {
+  if S.is_exact { return self == other }
   @minus(other).is_negligible(other.largest())
 }
 

@@ -34,6 +34,8 @@ pub fn Fraction.from_integers(numerator: Integer, denominator: Integer) -> Fract
 }
 
 pub Fraction is Scalar {
+  is_exact = true
+
   fn zero() -> Fraction {
     Fraction { numerator: Integer.from_int(0), denominator: Integer.from_int(1) }
   }

@@ -13,7 +13,15 @@ pub data GeometricFactors<S: Scalar> { scale: S, divisor: S, vectors: List<Multi
 
 pub fn GeometricFactors.product(self, algebra: Algebra<S>) -> Multivector<S>
     fails NotWhole | S.Failure {
+  claim if succeeds and S.is_integer { @stand_for(result) }
+
   (algebra.product_of(@vectors).divided_by(@divisor) else fail NotWhole {}).scaled(@scale)
+}
+
+// With integers, the value times the divisor is exactly the scale times the vectors' product.
+spec fn GeometricFactors.stand_for(self, value: Multivector<S>) -> Bool {
+  product = exact_product(value.metric(), @vectors).scaled(@scale.as_int())
+  @divisor.as_int() != 0 and value.exact().scaled(@divisor.as_int()).matches(product)
 }
 
 // Whether this is a scalar times a geometric product of any number of vectors, null or not.
@@ -23,6 +31,12 @@ pub fn Multivector.is_product_of_vectors(self) -> Bool fails S.Failure {
 
 // Returns vectors whose geometric product is this value, or none if it's no such product.
 pub fn Multivector.geometric_factors(self) -> GeometricFactors<S>? fails S.Failure {
+  claim if succeeds and result is some(factors) { are_vectors(factors.vectors) }
+  claim if succeeds and S.is_exact and result is some(factors) { factors.product(@algebra) == self }
+  claim if succeeds and S.is_exact and S.is_integer and result is some(factors) {
+    factors.stand_for(self)
+  }
+
   if not @is_finite() { return none }
   for reading in @readings(parity) {
     if @geometric_factors_from(reading) is some(factors) { return factors }
@@ -34,6 +48,12 @@ pub fn Multivector.geometric_factors(self) -> GeometricFactors<S>? fails S.Failu
 // Finds the vectors in `reading`, and returns them only if they rebuild this value.
 fn Multivector.geometric_factors_from(self, reading: Multivector<S>) -> GeometricFactors<S>?
     fails S.Failure {
+  claim if succeeds and result is some(factors) { are_vectors(factors.vectors) }
+  claim if succeeds and S.is_exact and result is some(factors) { factors.product(@algebra) == self }
+  claim if succeeds and S.is_exact and S.is_integer and result is some(factors) {
+    factors.stand_for(self)
+  }
+
   if not reading.reduced().acts_like_a_product_of_vectors() { return none }
 
   // The highest part may have only null vectors, or be so small that rounding blurs it. Mirrors
@@ -101,6 +121,13 @@ fn Multivector.map_null_axes(self, change: fn(S) -> S fails S.Failure) -> Multiv
 // Returns `vectors` as factors, if a multiple of their product rebuilds this value.
 fn Multivector.factors_of(self, take vectors: List<Multivector<S>>) -> GeometricFactors<S>?
     fails S.Failure {
+  claim if succeeds and result is some(factors) { are_vectors(factors.vectors) }
+  claim if succeeds and S.is_exact and result is some(factors) { factors.product(@algebra) == self }
+  claim if succeeds and S.is_exact and S.is_integer and result is some(factors) {
+    factors.stand_for(self)
+  }
+
+  if not are_vectors(vectors) { return none }
   factors = try @with_scale(vectors)
   rebuilt = factors.product(@algebra) catch NotWhole(_) { return none }
   if rebuilt.is_close_to(self) { factors } else { none }
@@ -120,9 +147,24 @@ fn Multivector.with_scale(self, take vectors: List<Multivector<S>>) -> Geometric
 }
 
 fn Algebra.product_of(self, vectors: [Multivector<S>]) -> Multivector<S> fails S.Failure {
+  claim if succeeds and S.is_integer {
+    result.exact() == exact_product(@metric, vectors) and result.metric() == @metric
+  }
+
   var product = @one()
-  for vector in vectors { product = product.times(vector) }
+  for at, vector in vectors {
+    invariant product.algebra.metric == @metric
+    invariant if S.is_integer { product.exact() == exact_product(@metric, vectors[..at]) }
+
+    product = product.times(vector)
+  }
+
   product
+}
+
+spec fn exact_product<S: Scalar>(metric: Metric, vectors: [Multivector<S>]) -> Dense {
+  last = vectors.last() else return dense.scalar(1)
+  exact_product(metric, vectors[..vectors.size - 1]).times(metric, last.exact())
 }
 
 // What's still to be factored, and some vectors that span its highest part.

@@ -64,3 +64,11 @@ pub fn Multivector.conjugated(self) -> Multivector<S> fails S.Failure {
 fn Multivector.negate_grades(self, is_negated: fn(Int) -> Bool) -> Multivector<S> fails S.Failure {
   @map(term => term.coefficient.negated_if(is_negated(basis.grade(term.blade))))
 }
+
+fn are_vectors<S: Scalar>(values: [Multivector<S>]) -> Bool {
+  claim result == every value in values {
+    every term in value.terms { basis.grade(term.blade) == 1 }
+  }
+
+  values.all(value => value.terms.all(term => basis.grade(term.blade) == 1))
+}

@@ -5,6 +5,11 @@ part of multivector
 // Returns the value that multiplies with this one to give one, or none if there's no such value
 // with coefficients of type S. With floats, a value within rounding error of having none has none.
 pub fn Multivector.inverse(self) -> Multivector<S>? fails S.Failure {
+  claim if succeeds and S.is_exact and result is some(inverse) { @times(inverse) == @algebra.one() }
+  claim if succeeds and S.is_exact and S.is_integer and result is some(inverse) {
+    @exact().times(@metric(), inverse.exact()).matches(dense.scalar(1))
+  }
+
   if not @is_finite() { return none }
   candidate = try (@inverse_by_reversal() else @inverse_by_elimination())
 
@@ -14,6 +19,7 @@ pub fn Multivector.inverse(self) -> Multivector<S>? fails S.Failure {
 }
 
 fn Multivector.undoes(self, other: Multivector<S>) -> Bool fails S.Failure {
+  if S.is_exact { return @times(other) == @algebra.one() }
   @is_rounding_error(other, @error_of(other)) and not @is_lost_in_product(other, S.one())
 }
 

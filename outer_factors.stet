@@ -6,9 +6,32 @@ part of multivector
 pub data OuterFactors<S: Scalar> { scale: S, vectors: List<Multivector<S>> }
 
 pub fn OuterFactors.product(self, algebra: Algebra<S>) -> Multivector<S> fails S.Failure {
+  claim if succeeds and S.is_integer {
+    result.exact() == exact_outer_product(algebra.metric, @vectors, 0).scaled(@scale.as_int())
+  }
+
   var product = algebra.one()
-  for vector in reverse @vectors { product = vector.outer(product) }
+  for start, vector in reverse @vectors {
+    invariant product.algebra.metric == algebra.metric
+    invariant if S.is_integer {
+      product.exact() == exact_outer_product(algebra.metric, @vectors, start)
+    }
+
+    product = vector.outer(product)
+  }
+
   product.scaled(@scale)
+}
+
+spec fn exact_outer_product<S: Scalar>(
+  metric: Metric,
+  vectors: [Multivector<S>],
+  start: Int,
+) -> Dense {
+  decreases vectors.size - start
+
+  first = vectors.get(start) else return dense.scalar(1)
+  first.exact().multiplied(:outer, metric, exact_outer_product(metric, vectors, start + 1))
 }
 
 // Whether this is a scalar times an outer product of any number of vectors.
@@ -17,6 +40,15 @@ pub fn Multivector.is_blade(self) -> Bool fails S.Failure { @outer_factors() is 
 // Returns one vector for each dimension of a blade, or none if this isn't a blade. A blade of
 // integers always has factors of integers.
 pub fn Multivector.outer_factors(self) -> OuterFactors<S>? fails S.Failure {
+  claim if succeeds and result is some(factors) { are_vectors(factors.vectors) }
+  claim if succeeds and S.is_exact and result is some(factors) { factors.product(@algebra) == self }
+
+  claim if succeeds and S.is_exact and S.is_integer and result is some(factors) {
+    exact_outer_product(@metric(), factors.vectors, 0)
+      .scaled(factors.scale.as_int())
+      .matches(@exact())
+  }
+
   if not @is_finite() { return none }
   for reading in @readings(grade => grade) {
     if @outer_factors_from(reading) is some(factors) { return factors }
@@ -28,12 +60,16 @@ pub fn Multivector.outer_factors(self) -> OuterFactors<S>? fails S.Failure {
 // Finds the vectors in `reading`, and returns them only if they rebuild this value.
 fn Multivector.outer_factors_from(self, reading: Multivector<S>) -> OuterFactors<S>?
     fails S.Failure {
+  claim if succeeds and result is some(factors) { are_vectors(factors.vectors) }
+  claim if succeeds and S.is_exact and result is some(factors) { factors.product(@algebra) == self }
+
   pivot = @largest_term()
   var factors = OuterFactors {
     scale: S.one(),
     vectors: try reading.spanning_vectors(pivot.blade, pivot.coefficient),
   }
 
+  if not are_vectors(factors.vectors) { return none }
   unscaled = factors.product(@algebra).at(pivot.blade)
   factors.scale = pivot.coefficient.divided_by(unscaled).0
   if factors.product(@algebra).is_close_to(self) { factors } else { none }

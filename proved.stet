@@ -8,8 +8,15 @@ import big { Integer }
 import ./core/basis { Blade }
 import ./core/dense
 import ./core/terms { Term, total_at }
+import ./fraction { Fraction }
 import ./multivector { Algebra, Multivector, Square }
 import ./scalar { Scalar }
+
+// Most claims begin `if S.is_integer` or `if S.is_exact`, and would say nothing without these.
+pub proof fn the_exact_scalars_say_so() {
+  claim Int.is_integer, Integer.is_integer
+  claim Int.is_exact, Integer.is_exact, Fraction.is_exact
+}
 
 // The laws below say that two integer values are the same by `is_same`. These show that it's `==`.
 pub proof fn same_ints_are_equal(a: Multivector<Int>, b: Multivector<Int>) {

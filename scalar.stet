@@ -44,6 +44,10 @@ pub trait Scalar: Owned + Copy + Equal + Shown {
   // type leaves it out.
   is_negligible(self, _scale: Self) -> Bool uses nothing { self == Self.zero() }
 
+  // A type that never rounds may say so. Its inverses and factors are then checked by `==`, which
+  // is quicker, and the package's claims about exact scalars cover it.
+  const is_exact: Bool = false
+
   // Only this package's proofs about integers use these two, so other types leave them out.
   const is_integer: Bool = false
   spec as_int(self) -> Int { 0 }
@@ -65,6 +69,7 @@ Overflow is Shown {
 }
 
 Int is Scalar {
+  is_exact = true
   is_integer = true
   spec fn as_int(self) -> Int { self }
 
@@ -83,6 +88,7 @@ Int is Scalar {
 }
 
 Integer is Scalar {
+  is_exact = true
   is_integer = true
   spec fn as_int(self) -> Int { @value() }
 

@@ -1,4 +1,4 @@
-// A scalar type of a user's own: the integers modulo five.
+// A scalar type of a user's own: the integers modulo five. It leaves out `is_exact`, as it may.
 
 import multivector/scalar { Scalar }
 
