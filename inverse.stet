@@ -6,20 +6,33 @@ part of multivector
 // with coefficients of type S. With floats, a value within rounding error of having none has none.
 pub fn Multivector.inverse(self) -> Multivector<S>? fails S.Failure {
   claim if succeeds and S.is_exact and result is some(inverse) { @times(inverse) == @algebra.one() }
+  claim if succeeds and S.is_exact and not S.is_integer and result is some(inverse) {
+    inverse.times(self) == @algebra.one()
+  }
+
   claim if succeeds and S.is_exact and S.is_integer and result is some(inverse) {
     @exact().times(@metric(), inverse.exact()).matches(dense.scalar(1))
+      and inverse.exact().times(@metric(), @exact()).matches(dense.scalar(1))
+  } by {
+    if result is some(found) {
+      dense.inverses_have_two_sides(@metric(), @exact(), found.exact(), 1)
+    }
   }
 
   if not @is_finite() { return none }
   candidate = try (@inverse_by_reversal() else @inverse_by_elimination())
-
-  // An inverse from one side is one from the other too. With floats, testing the other would refuse
-  // good answers, since that product magnifies their rounding error.
   if @undoes(candidate) { candidate } else { none }
 }
 
+// An inverse from one side is one from the other too. That's proved for integers, and other exact
+// scalars test it. With floats, that test would refuse good answers, since the other product
+// magnifies their rounding error.
 fn Multivector.undoes(self, other: Multivector<S>) -> Bool fails S.Failure {
-  if S.is_exact { return @times(other) == @algebra.one() }
+  if S.is_exact {
+    one = @algebra.one()
+    return @times(other) == one and (S.is_integer or other.times(self) == one)
+  }
+
   @is_rounding_error(other, @error_of(other)) and not @is_lost_in_product(other, S.one())
 }
 

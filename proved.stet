@@ -96,6 +96,20 @@ pub fn swapped_axes<S: Scalar>(
   (ab, ba.negated())
 }
 
+// `inverse` claims that the value times its inverse is one. With integers, it never tests the other
+// side, where a step might not fit in an Int.
+pub fn inverse_comes_first<S: Scalar>(value: Multivector<S>) -> Multivector<S>? {
+  claim if succeeds and S.is_exact and result is some(product) {
+    if S.is_integer {
+      is_same(product, value.algebra.one())
+    } else {
+      product == value.algebra.one()
+    }
+  }
+
+  (try value.inverse()).times(value)
+}
+
 pub fn ints_associate(a: Multivector<Int>, b: Multivector<Int>, c: Multivector<Int>) -> Bool {
   claim if succeeds { result }
 

@@ -2,14 +2,6 @@
 
 part of dense
 
-pub proof fn only_one_blade_counts(place: Blade, amount: fn(Blade) -> Int) {
-  require every blade: Blade { blade == place or amount(blade) == 0 }
-
-  claim blades().sum(blade => amount(blade)) == amount(place)
-
-  sum_differs_at(blades(), place, blade => amount(blade), _ => 0)
-}
-
 pub proof fn terms_multiply(metric: Metric, a: Blade, b: Blade) {
   claim term(1, a)
     .times(metric, term(1, b))
@@ -40,4 +32,142 @@ pub proof fn axes_swap(metric: Metric, i: Int, j: Int) {
   terms_multiply(metric, basis.axis(i), basis.axis(j))
   terms_multiply(metric, basis.axis(j), basis.axis(i))
   prove basis.axis(i) ^ basis.axis(j) == basis.axis(j) ^ basis.axis(i)
+}
+
+pub proof fn products_associate(metric: Metric, x: Dense, y: Dense, z: Dense) {
+  claim x.times(metric, y).times(metric, z).matches(x.times(metric, y.times(metric, z)))
+
+  (xy, yz) = (x.times(metric, y), y.times(metric, z))
+  prove every blade: Blade {
+    xy.product_at(:geometric, metric, z, blade) == x.product_at(:geometric, metric, yz, blade)
+  } by {
+    prove every a: Blade {
+      yz.weight(:geometric, metric, a, blade) == blades()
+        .sum(b => y.weight(:geometric, metric, a, b) * z.weight(:geometric, metric, b, blade))
+    } by {
+      weights_multiply(metric, y, z, a, blade)
+    }
+
+    sums_regroup(
+      a => x.at(a),
+      (a, b) => y.weight(:geometric, metric, a, b),
+      b => z.weight(:geometric, metric, b, blade),
+      b => xy.at(b),
+      a => yz.weight(:geometric, metric, a, blade),
+    )
+  }
+}
+
+// This is associativity where the first of the three is the blade `a`.
+proof fn weights_multiply(metric: Metric, y: Dense, z: Dense, a: Blade, blade: Blade) {
+  claim y.times(metric, z).weight(:geometric, metric, a, blade) == blades()
+    .sum(b => y.weight(:geometric, metric, a, b) * z.weight(:geometric, metric, b, blade))
+
+  sign = basis.sign(:geometric, metric, a, a ^ blade)
+  prove every b: Blade {
+    y.weight(:geometric, metric, a, b) * z.weight(:geometric, metric, b, blade)
+      == sign * (y.at(b ^ a) * z.weight(:geometric, metric, b ^ a, a ^ blade))
+  } by {
+    weights_associate(metric, y, z, a, b, blade)
+  }
+
+  sums_shuffle(
+    a,
+    b => sign * (y.at(b) * z.weight(:geometric, metric, b, a ^ blade)),
+    b => y.weight(:geometric, metric, a, b) * z.weight(:geometric, metric, b, blade),
+  )
+  sum_scaled(
+    blades(),
+    sign,
+    b => y.at(b) * z.weight(:geometric, metric, b, a ^ blade),
+    b => sign * (y.at(b) * z.weight(:geometric, metric, b, a ^ blade)),
+  )
+}
+
+proof fn weights_associate(metric: Metric, y: Dense, z: Dense, a: Blade, b: Blade, blade: Blade) {
+  claim y.weight(:geometric, metric, a, b) * z.weight(:geometric, metric, b, blade)
+    == basis.sign(:geometric, metric, a, a ^ blade)
+      * (y.at(b ^ a) * z.weight(:geometric, metric, b ^ a, a ^ blade))
+
+  prove b ^ a == a ^ b and a ^ (a ^ b) == b by bits
+  prove (a ^ b) ^ (a ^ blade) == b ^ blade and (a ^ b) ^ (b ^ blade) == a ^ blade by bits
+
+  basis.signs_associate(:geometric, metric, a, a ^ b, b ^ blade)
+}
+
+pub proof fn scalars_scale(metric: Metric, amount: Int, x: Dense) {
+  claim scalar(amount).times(metric, x).matches(x.scaled(amount))
+  claim x.times(metric, scalar(amount)).matches(x.scaled(amount))
+
+  prove every blade: Blade {
+    scalar(amount).product_at(:geometric, metric, x, blade) == amount * x.at(blade)
+  } by {
+    basis.scalars_have_no_sign(metric, blade)
+    only_one_blade_counts(0, a => scalar(amount).at(a) * x.weight(:geometric, metric, a, blade))
+  }
+
+  prove every blade: Blade {
+    x.product_at(:geometric, metric, scalar(amount), blade) == amount * x.at(blade)
+  } by {
+    basis.scalars_have_no_sign(metric, blade)
+    prove every a: Blade {
+      a == blade or scalar(amount).weight(:geometric, metric, a, blade) == 0
+    }
+
+    prove scalar(amount).weight(:geometric, metric, blade, blade) == amount
+    only_one_blade_counts(blade, a => x.at(a) * scalar(amount).weight(:geometric, metric, a, blade))
+  }
+}
+
+pub proof fn multiples_come_out(metric: Metric, factor: Int, x: Dense, y: Dense) {
+  claim x.scaled(factor).times(metric, y) == x.times(metric, y).scaled(factor)
+  claim x.times(metric, y.scaled(factor)) == x.times(metric, y).scaled(factor)
+
+  scalars_scale(metric, factor, x)
+  scalars_scale(metric, factor, y)
+  scalars_scale(metric, factor, x.times(metric, y))
+  products_associate(metric, scalar(factor), x, y)
+  products_associate(metric, x, y, scalar(factor))
+}
+
+proof fn differences_distribute(metric: Metric, x: Dense, y: Dense, z: Dense) {
+  claim x.minus(y).times(metric, z).matches(x.times(metric, z).minus(y.times(metric, z)))
+  claim z.times(metric, x.minus(y)).matches(z.times(metric, x).minus(z.times(metric, y)))
+
+  prove every blade: Blade {
+    x.minus(y).product_at(:geometric, metric, z, blade)
+      == x.product_at(:geometric, metric, z, blade) - y.product_at(:geometric, metric, z, blade)
+  } by {
+    sums_combine(
+      1,
+      a => x.at(a) * z.weight(:geometric, metric, a, blade),
+      -1,
+      a => y.at(a) * z.weight(:geometric, metric, a, blade),
+      a => x.minus(y).at(a) * z.weight(:geometric, metric, a, blade),
+    )
+  }
+
+  prove every blade: Blade {
+    z.product_at(:geometric, metric, x.minus(y), blade)
+      == z.product_at(:geometric, metric, x, blade) - z.product_at(:geometric, metric, y, blade)
+  } by {
+    sums_combine(
+      1,
+      a => z.at(a) * x.weight(:geometric, metric, a, blade),
+      -1,
+      a => z.at(a) * y.weight(:geometric, metric, a, blade),
+      a => z.at(a) * x.minus(y).weight(:geometric, metric, a, blade),
+    )
+  }
+}
+
+// The scalar part of a product doesn't depend on its order.
+proof fn scalar_parts_commute(metric: Metric, x: Dense, y: Dense) {
+  claim x.times(metric, y).at(0) == y.times(metric, x).at(0)
+
+  sum_same(
+    blades(),
+    a => x.at(a) * y.weight(:geometric, metric, a, 0),
+    a => y.at(a) * x.weight(:geometric, metric, a, 0),
+  )
 }

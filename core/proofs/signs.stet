@@ -95,3 +95,7 @@ pub proof fn complements_have_signs(blade: Blade, whole: Blade) {
     outer_sign(blade ^ whole, blade) != 0 and outer_sign(blade, blade ^ whole) != 0
   }
 }
+
+pub proof fn scalars_have_no_sign(metric: Metric, blade: Blade) {
+  claim sign(:geometric, metric, 0, blade) == 1, sign(:geometric, metric, blade, 0) == 1
+}
