@@ -171,3 +171,99 @@ proof fn scalar_parts_commute(metric: Metric, x: Dense, y: Dense) {
     a => y.at(a) * x.weight(:geometric, metric, a, 0),
   )
 }
+
+proof fn no_pair_reaches(metric: Metric, x: Dense, y: Dense, blade: Blade) {
+  require every a: Blade { x.at(a) == 0 or y.at(a ^ blade) == 0 }
+
+  claim x.product_at(:geometric, metric, y, blade) == 0
+
+  sum_bounds(blades(), a => x.at(a) * y.weight(:geometric, metric, a, blade), 0, 0)
+}
+
+proof fn products_stay_within(metric: Metric, whole: Blade, x: Dense, y: Dense) {
+  require x.is_within(whole), y.is_within(whole)
+
+  claim x.times(metric, y).is_within(whole)
+
+  prove every blade: Blade {
+    if not basis.is_within(blade, whole) { x.product_at(:geometric, metric, y, blade) == 0 }
+  } by {
+    prove every a: Blade {
+      not (basis.is_within(a, whole) and basis.is_within(a ^ blade, whole))
+    }
+
+    no_pair_reaches(metric, x, y, blade)
+  }
+}
+
+// A product is also a sum over the blades of its second value.
+proof fn products_by_columns(metric: Metric, x: Dense, y: Dense, blade: Blade) {
+  claim x.times(metric, y).at(blade)
+    == blades().sum(b => y.at(b) * (basis.sign(:geometric, metric, b ^ blade, b) * x.at(b ^ blade)))
+
+  prove every b: Blade { (b ^ blade) ^ blade == b }
+
+  sums_shuffle(
+    blade,
+    a => x.at(a) * y.weight(:geometric, metric, a, blade),
+    b => y.at(b) * (basis.sign(:geometric, metric, b ^ blade, b) * x.at(b ^ blade)),
+  )
+}
+
+proof fn products_add_up(metric: Metric, x: Dense, y: Dense, blade: Blade) {
+  claim x.times(metric, y).at(blade)
+    == blades().sum(b => y.at(b) * x.times(metric, term(1, b)).at(blade))
+
+  prove every b: Blade {
+    x.times(metric, term(1, b)).at(blade)
+      == basis.sign(:geometric, metric, b ^ blade, b) * x.at(b ^ blade)
+  } by {
+    products_by_columns(metric, x, term(1, b), blade)
+    only_one_blade_counts(
+      b,
+      c => term(1, b).at(c) * (basis.sign(:geometric, metric, c ^ blade, c) * x.at(c ^ blade)),
+    )
+  }
+
+  products_by_columns(metric, x, y, blade)
+  sum_same(
+    blades(),
+    b => y.at(b) * x.times(metric, term(1, b)).at(blade),
+    b => y.at(b) * (basis.sign(:geometric, metric, b ^ blade, b) * x.at(b ^ blade)),
+  )
+}
+
+proof fn products_reverse(metric: Metric, x: Dense, y: Dense) {
+  claim x.times(metric, y).reversed().matches(y.reversed().times(metric, x.reversed()))
+
+  prove every blade: Blade {
+    y.reversed().product_at(:geometric, metric, x.reversed(), blade)
+      == basis.reversal_sign(blade) * x.times(metric, y).at(blade)
+  } by {
+    prove every b: Blade {
+      y.reversed().at(b) * x.reversed().weight(:geometric, metric, b, blade)
+        == basis.reversal_sign(blade)
+          * (y.at(b) * (basis.sign(:geometric, metric, b ^ blade, b) * x.at(b ^ blade)))
+    } by {
+      pairs_reverse(metric, x, y, b, blade)
+    }
+
+    products_by_columns(metric, x, y, blade)
+    sum_scaled(
+      blades(),
+      basis.reversal_sign(blade),
+      b => y.at(b) * (basis.sign(:geometric, metric, b ^ blade, b) * x.at(b ^ blade)),
+      b => y.reversed().at(b) * x.reversed().weight(:geometric, metric, b, blade),
+    )
+  }
+}
+
+proof fn pairs_reverse(metric: Metric, x: Dense, y: Dense, b: Blade, blade: Blade) {
+  claim y.reversed().at(b) * x.reversed().weight(:geometric, metric, b, blade)
+    == basis.reversal_sign(blade)
+      * (y.at(b) * (basis.sign(:geometric, metric, b ^ blade, b) * x.at(b ^ blade)))
+
+  prove (b ^ blade) ^ b == blade by bits
+
+  basis.signs_reverse(metric, b ^ blade, b)
+}

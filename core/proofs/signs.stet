@@ -99,3 +99,57 @@ pub proof fn complements_have_signs(blade: Blade, whole: Blade) {
 pub proof fn scalars_have_no_sign(metric: Metric, blade: Blade) {
   claim sign(:geometric, metric, 0, blade) == 1, sign(:geometric, metric, blade, 0) == 1
 }
+
+pub spec fn reversal_sign(blade: Blade) -> Int {
+  if grade(blade) % 4 < 2 { 1 } else { -1 }
+}
+
+// Reversing a product reverses its two blades, and swaps them.
+pub proof fn signs_reverse(metric: Metric, a: Blade, b: Blade) {
+  claim sign(:geometric, metric, a, b) * reversal_sign(a ^ b)
+    == sign(:geometric, metric, b, a) * reversal_sign(a) * reversal_sign(b)
+
+  plain = Metric { negative: 0, null: 0 }
+  reversal_swaps_every_pair(a)
+  reversal_swaps_every_pair(b)
+  reversal_swaps_every_pair(a ^ b)
+  flips_add_up(plain, a ^ b, a, b)
+  flips_add_up(plain, a, b, a)
+  flips_add_up(plain, a, b, b)
+  parities_add_up(flips(plain, a ^ b) & a, flips(plain, a ^ b) & b)
+  parities_add_up(flips(plain, a) & a, flips(plain, b) & a)
+  parities_add_up(flips(plain, a) & b, flips(plain, b) & b)
+
+  // The squares flip the sign alike in either order.
+  squares = a & b & metric.negative
+  prove flips(metric, a) & b == (flips(plain, a) & b) ^ squares by bits
+  prove flips(metric, b) & a == (flips(plain, b) & a) ^ squares by bits
+  parities_add_up(flips(plain, a) & b, squares)
+  parities_add_up(flips(plain, b) & a, squares)
+}
+
+proof fn reversal_swaps_every_pair(blade: Blade) {
+  claim (reversal_sign(blade) < 0)
+    == is_odd(flips(Metric { negative: 0, null: 0 }, blade) & blade) by bits
+}
+
+pub proof fn first_axis_comes_off(metric: Metric, blade: Blade, whole: Blade) {
+  require blade != 0, is_within(blade, whole)
+
+  spec rest = blade & (blade - 1)
+  spec first = blade ^ rest
+
+  claim is_axis(first),
+    is_within(first, whole),
+    is_within(rest, whole),
+    first ^ rest == blade,
+    rest < blade
+  claim grade(rest) == grade(blade) - 1
+  claim sign(:geometric, metric, first, rest) == 1
+
+  prove flips(metric, first) & rest == 0 and first & rest == 0 by bits
+}
+
+pub proof fn an_axis_changes_a_grade_by_one(axis: Blade, blade: Blade) {
+  claim if grade(axis) == 1 { (grade(axis ^ blade) - grade(blade)).abs() == 1 }
+}

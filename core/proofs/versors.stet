@@ -1,0 +1,227 @@
+// A versor moves a value by standing on both sides of it. These show that the two tests which
+// `Versor.new` makes are enough for that to keep every grade, length and angle.
+
+part of dense
+
+pub spec fn Dense.around(self, metric: Metric, x: Dense) -> Dense {
+  @times(metric, x).times(metric, @reversed())
+}
+
+pub spec fn Dense.squared_norm(self, metric: Metric) -> Int { @times(metric, @reversed()).at(0) }
+
+pub spec fn Dense.has_grade(self, grade: Int) -> Bool {
+  every blade: Blade { @at(blade) == 0 or basis.grade(blade) == grade }
+}
+
+pub spec fn Dense.is_undone_by_reversal(self, metric: Metric) -> Bool {
+  @squared_norm(metric) != 0 and @times(metric, @reversed()).matches(scalar(@squared_norm(metric)))
+}
+
+pub spec fn Dense.keeps_grade_of(self, metric: Metric, blade: Blade) -> Bool {
+  @around(metric, term(1, blade)).has_grade(basis.grade(blade))
+}
+
+pub spec fn Dense.is_versor(self, metric: Metric, whole: Blade) -> Bool {
+  @is_within(whole) and @is_undone_by_reversal(metric) and every blade: Blade {
+    if basis.is_within(blade, whole) { @keeps_grade_of(metric, blade) }
+  }
+}
+
+pub proof fn axes_tell_a_versor(metric: Metric, whole: Blade, v: Dense) {
+  require v.is_within(whole), v.is_undone_by_reversal(metric), v.keeps_vectors(metric, whole)
+
+  claim v.is_versor(metric, whole)
+
+  prove every blade: Blade {
+    if basis.is_within(blade, whole) { v.keeps_grade_of(metric, blade) }
+  } by {
+    blades_follow_their_axes(metric, whole, v, blade)
+  }
+}
+
+pub spec fn Dense.keeps_vectors(self, metric: Metric, whole: Blade) -> Bool {
+  every axis: Blade {
+    if basis.is_axis(axis) and basis.is_within(axis, whole) {
+      @around(metric, term(1, axis)).has_grade(1)
+    }
+  }
+}
+
+// A blade of grade k is an axis times a smaller blade, so its image has grades k and k - 2 at most.
+// Reversal gives those opposite signs, and gives the image the sign of the blade.
+proof fn blades_follow_their_axes(metric: Metric, whole: Blade, v: Dense, blade: Blade) {
+  require v.is_undone_by_reversal(metric),
+    v.keeps_vectors(metric, whole),
+    basis.is_within(blade, whole)
+  decreases blade
+
+  claim v.keeps_grade_of(metric, blade)
+
+  if blade == 0 {
+    scalars_stay(metric, v, 1)
+    return
+  }
+
+  rest = blade & (blade - 1)
+  axis = blade ^ rest
+  basis.first_axis_comes_off(metric, blade, whole)
+  blades_follow_their_axes(metric, whole, v, rest)
+  (vector, smaller) = (v.around(metric, term(1, axis)), v.around(metric, term(1, rest)))
+  image = v.around(metric, term(1, blade))
+  prove vector.times(metric, smaller) == image.scaled(v.squared_norm(metric)) by {
+    terms_multiply(metric, axis, rest)
+    images_multiply(metric, v, term(1, axis), term(1, rest))
+  }
+
+  vectors_change_grades_by_one(metric, vector, smaller, basis.grade(rest))
+  prove image.reversed() == image.scaled(basis.reversal_sign(blade)) by {
+    prove term(1, blade).reversed().matches(term(1, blade).scaled(basis.reversal_sign(blade)))
+    images_reverse(metric, v, term(1, blade))
+    images_scale(metric, v, basis.reversal_sign(blade), term(1, blade))
+  }
+
+  prove every at: Blade { image.at(at) == 0 or basis.grade(at) == basis.grade(blade) } by {
+    prove image.reversed().at(at) == basis.reversal_sign(blade) * image.at(at)
+    prove image.at(at) == 0 or vector.times(metric, smaller).at(at) != 0
+  }
+}
+
+proof fn vectors_change_grades_by_one(metric: Metric, vector: Dense, x: Dense, grade: Int) {
+  require vector.has_grade(1), x.has_grade(grade)
+
+  claim every blade: Blade {
+    vector.times(metric, x).at(blade) == 0 or (basis.grade(blade) - grade).abs() == 1
+  }
+
+  prove every blade: Blade {
+    if (basis.grade(blade) - grade).abs() != 1 {
+      vector.product_at(:geometric, metric, x, blade) == 0
+    }
+  } by {
+    prove every a: Blade { vector.at(a) == 0 or x.at(a ^ blade) == 0 } by {
+      basis.an_axis_changes_a_grade_by_one(a, blade)
+    }
+
+    no_pair_reaches(metric, vector, x, blade)
+  }
+}
+
+proof fn scalars_stay(metric: Metric, v: Dense, amount: Int) {
+  require v.is_undone_by_reversal(metric)
+
+  claim v.around(metric, scalar(amount)).matches(scalar(amount * v.squared_norm(metric)))
+
+  scalars_scale(metric, amount, v)
+  multiples_come_out(metric, amount, v, v.reversed())
+}
+
+proof fn images_scale(metric: Metric, v: Dense, factor: Int, x: Dense) {
+  claim v.around(metric, x.scaled(factor)) == v.around(metric, x).scaled(factor)
+
+  multiples_come_out(metric, factor, v, x)
+  multiples_come_out(metric, factor, v.times(metric, x), v.reversed())
+}
+
+proof fn images_reverse(metric: Metric, v: Dense, x: Dense) {
+  claim v.around(metric, x).reversed() == v.around(metric, x.reversed())
+
+  products_reverse(metric, v.times(metric, x), v.reversed())
+  products_reverse(metric, v, x)
+  prove v.reversed().reversed().matches(v)
+  products_associate(metric, v, x.reversed(), v.reversed())
+}
+
+proof fn images_multiply(metric: Metric, v: Dense, x: Dense, y: Dense) {
+  require v.is_undone_by_reversal(metric)
+
+  spec norm = v.squared_norm(metric)
+
+  claim v.around(metric, x).times(metric, v.around(metric, y))
+    == v.around(metric, x.times(metric, y)).scaled(norm)
+
+  (vx, back) = (v.times(metric, x), v.reversed())
+  prove back.times(metric, v.times(metric, y)) == y.scaled(norm) by {
+    inverses_have_two_sides(metric, v, back, norm)
+    products_associate(metric, back, v, y)
+    scalars_scale(metric, norm, y)
+  }
+
+  prove v.around(metric, x).times(metric, v.times(metric, y))
+      == v.times(metric, x.times(metric, y)).scaled(norm) by {
+    products_associate(metric, vx, back, v.times(metric, y))
+    multiples_come_out(metric, norm, vx, y)
+    products_associate(metric, v, x, y)
+  }
+
+  products_associate(metric, v.around(metric, x), v.times(metric, y), back)
+  multiples_come_out(metric, norm, v.times(metric, x.times(metric, y)), back)
+}
+
+// A value's image is the sum of the images of its terms.
+proof fn images_add_up(metric: Metric, v: Dense, x: Dense, blade: Blade) {
+  claim v.around(metric, x).at(blade)
+    == blades().sum(a => x.at(a) * v.around(metric, term(1, a)).at(blade))
+
+  vx = v.times(metric, x)
+  prove every b: Blade {
+    vx.at(b) == blades().sum(a => x.at(a) * v.times(metric, term(1, a)).at(b))
+  } by {
+    products_add_up(metric, v, x, b)
+  }
+
+  prove every a: Blade {
+    v.around(metric, term(1, a)).at(blade) == blades().sum(
+      b => v.times(metric, term(1, a)).at(b) * v.reversed().weight(:geometric, metric, b, blade)
+    )
+  }
+
+  sums_regroup(
+    a => x.at(a),
+    (a, b) => v.times(metric, term(1, a)).at(b),
+    b => v.reversed().weight(:geometric, metric, b, blade),
+    b => vx.at(b),
+    a => v.around(metric, term(1, a)).at(blade),
+  )
+}
+
+pub proof fn versors_keep_grades(metric: Metric, whole: Blade, v: Dense, x: Dense, grade: Int) {
+  require v.is_versor(metric, whole), x.is_within(whole)
+
+  claim v.around(metric, x.grade(grade)).matches(v.around(metric, x).grade(grade))
+
+  prove every blade: Blade {
+    v.around(metric, x.grade(grade)).at(blade) == v.around(metric, x).grade(grade).at(blade)
+  } by {
+    images_add_up(metric, v, x, blade)
+    images_add_up(metric, v, x.grade(grade), blade)
+    sum_scaled(
+      blades(),
+      if basis.grade(blade) == grade { 1 } else { 0 },
+      a => x.at(a) * v.around(metric, term(1, a)).at(blade),
+      a => x.grade(grade).at(a) * v.around(metric, term(1, a)).at(blade),
+    )
+  }
+}
+
+pub proof fn versors_keep_scalar_products(
+  metric: Metric,
+  whole: Blade,
+  v: Dense,
+  x: Dense,
+  y: Dense,
+) {
+  require v.is_versor(metric, whole), x.is_within(whole), y.is_within(whole)
+
+  spec norm = v.squared_norm(metric)
+
+  claim v.around(metric, x).times(metric, v.around(metric, y)).at(0)
+    == norm * norm * x.times(metric, y).at(0)
+
+  xy = x.times(metric, y)
+  images_multiply(metric, v, x, y)
+  products_stay_within(metric, whole, x, y)
+  versors_keep_grades(metric, whole, v, xy, 0)
+  prove xy.grade(0).matches(scalar(xy.at(0)))
+  scalars_stay(metric, v, xy.at(0))
+  prove v.around(metric, xy).grade(0).at(0) == v.around(metric, xy).at(0)
+}
