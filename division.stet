@@ -68,6 +68,8 @@ fn Multivector.reduced(self) -> Multivector<S> fails S.Failure {
 
 // With exact scalars, this means that the value is zero.
 fn Multivector.is_negligible(self, scale: S) -> Bool {
+  claim if S.is_integer and result { @exact().matches(dense.scalar(0)) }
+
   @terms.all(term => term.coefficient.is_negligible(scale))
 }
 
@@ -87,6 +89,10 @@ fn Multivector.is_finite(self) -> Bool fails S.Failure {
 // long translation can't hide a fault in a rotation.
 fn Multivector.is_rounding_error(self, other: Multivector<S>, error: Multivector<S>) -> Bool
     fails S.Failure {
+  claim if succeeds and S.is_integer and result and error.metric() == @metric() {
+    error.exact().matches(dense.scalar(0))
+  }
+
   if error.is_zero() { return true }
   for count in 0..=basis.grade(@algebra.metric.null) {
     var scale = S.zero()
@@ -131,9 +137,13 @@ fn Multivector.without_specks(self) -> Multivector<S> {
 
 // The terms in which at most `count` of the axes square to zero.
 fn Multivector.up_to_null_axes(self, count: Int) -> Multivector<S> {
+  claim if count >= basis.grade(@algebra.metric.null) { identical(result.terms, @terms) }
+
   @algebra.of(@terms.filter(term => @null_axes_of(term) <= count))
 }
 
 fn Multivector.null_axes_of(self, term: Term<S>) -> Int {
+  claim 0 <= result <= basis.grade(@algebra.metric.null)
+
   basis.grade(term.blade & @algebra.metric.null)
 }

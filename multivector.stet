@@ -8,7 +8,7 @@ pub module
 part algebra, products, grades, duals, division, inverse, versor, outer_factors, geometric_factors
 
 import ./core/basis { Blade, Metric, Product }
-import ./core/dense { Dense }
+import ./core/dense { Dense, Motion }
 import ./core/terms { Term }
 import ./scalar { Scalar }
 
@@ -171,3 +171,10 @@ internal spec fn Multivector.is_in(self, algebra: Algebra<S>) -> Bool {
 // These let proved.stet speak of a value's private parts.
 internal spec fn Multivector.term_list(self) -> [Term<S>] { @terms }
 internal spec fn Multivector.metric(self) -> Metric { @algebra.metric }
+internal spec fn Multivector.whole(self) -> Blade { @algebra.whole() }
+
+internal proof fn Multivector.stays_within(self) {
+  claim @exact().is_within(@whole())
+
+  terms.exact_is_within(@terms, @whole())
+}

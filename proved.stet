@@ -2,14 +2,14 @@
 //
 // Each law is a claim on a function that makes the calls. With Ints, it may fail with an Overflow.
 
-part proofs/dependence
+part proofs/dependence, proofs/versor_laws
 
 import big { Integer }
 import ./core/basis { Blade }
 import ./core/dense
 import ./core/terms { Term, total_at }
 import ./fraction { Fraction }
-import ./multivector { Algebra, Multivector, Square }
+import ./multivector { Algebra, Multivector, Square, Versor }
 import ./scalar { Scalar }
 
 // Most claims begin `if S.is_integer` or `if S.is_exact`, and would say nothing without these.

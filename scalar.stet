@@ -42,7 +42,11 @@ pub trait Scalar: Owned + Copy + Equal + Shown {
 
   // Whether this could be just the rounding error of work on numbers as large as `scale`. An exact
   // type leaves it out.
-  is_negligible(self, _scale: Self) -> Bool uses nothing { self == Self.zero() }
+  is_negligible(self, _scale: Self) -> Bool uses nothing {
+    claim if Self.is_integer { result == (@as_int() == 0) }
+
+    self == Self.zero()
+  }
 
   // A type that never rounds may say so. Its inverses and factors are then checked by `==`, which
   // is quicker, and the package's claims about exact scalars cover it.

@@ -10,6 +10,23 @@ pub type Versor<S: Scalar> {
   squared_norm: S,
 }
 
+// What every Versor of integers is. Each function that makes one has to claim this, since a claim
+// on the type can't speak of its scalars.
+internal spec fn Versor.is_sound(self) -> Bool {
+  @exact().is_sound()
+    and @reverse.is_exactly(@value.algebra, @value.exact().reversed())
+    and @squared_norm.as_int() == @exact().squared_norm()
+}
+
+internal spec fn Versor.exact(self) -> Motion {
+  Motion {
+    metric: @value.metric(),
+    whole: @value.whole(),
+    value: @value.exact(),
+    is_reflection: @is_reflection(),
+  }
+}
+
 pub type VersorError = not_a_versor | not_invertible
 
 VersorError is Shown {
@@ -38,6 +55,8 @@ pub fn Multivector.apply(self, target: Multivector<S>) -> Multivector<S>
 // reflects by a and then by b, which rotates from a toward b by twice the angle between them.
 // Nothing has to have unit length.
 pub fn Versor.new(value: Multivector<S>) -> Versor<S> fails VersorError | S.Failure {
+  claim if succeeds and S.is_integer { result.is_sound() }
+
   if not value.is_finite() { fail :not_a_versor }
   for reading in value.readings(parity) {
     reduced = reading.reduced()
@@ -49,12 +68,45 @@ pub fn Versor.new(value: Multivector<S>) -> Versor<S> fails VersorError | S.Fail
 
 // Moves a value of any grade, by moving each of the vectors that it's made of.
 pub fn Versor.apply(self, target: Multivector<S>) -> Multivector<S> fails NotWhole | S.Failure {
+  claim if succeeds and S.is_integer and @is_sound() {
+    result.is_in(@value.algebra) and @exact().takes(target.exact(), result.exact())
+  }
+
+  claim if fails NotWhole and S.is_integer and @is_sound() {
+    any blade: Blade {
+      @exact().image_of(target.exact()).at(blade) % @squared_norm.as_int() != 0
+    }
+  }
+
   half = if @is_reflection() { @value.times(target.involuted()) } else { @value.times(target) }
 
   // Any other grade would only be rounding error.
   grades = target.grades()
   moved = half.times(@reverse).select(grade => grades.has(grade))
+  proof if S.is_integer and @is_sound() {
+    image = @exact().image_of(target.exact())
+    prove every blade: Blade { grades.has(basis.grade(blade)) or image.at(blade) == 0 } by {
+      if not grades.has(basis.grade(blade)) { @brings_no_grade(target, basis.grade(blade)) }
+    }
+
+    prove moved.exact().matches(image)
+  }
+
   moved.divided_by(@squared_norm) else fail NotWhole {}
+}
+
+proof fn Versor.brings_no_grade(self, target: Multivector<S>, grade: Int) {
+  require @is_sound(), target.algebra == @value.algebra
+  require every term in target.terms { basis.grade(term.blade) != grade }
+
+  claim every blade: Blade {
+    basis.grade(blade) != grade or @exact().image_of(target.exact()).at(blade) == 0
+  }
+
+  x = @exact().flipped(target.exact())
+  terms.totals_are_coefficients(target.terms)
+  target.stays_within()
+  dense.versors_bring_no_grade(@value.metric(), target.algebra.whole(), @value.exact(), x, grade)
 }
 
 // Returns the versor that applies this one and then `next`. It doesn't test the product's form
@@ -72,6 +124,15 @@ pub fn Versor.inverse(self) -> Versor<S> {
 pub fn Versor.is_reflection(self) -> Bool { @value.terms.any(term => basis.is_odd(term.blade)) }
 
 fn Versor.from_reduced(take value: Multivector<S>) -> Versor<S> fails VersorError | S.Failure {
+  claim if succeeds and S.is_integer {
+    identical(result.value, value)
+      and result.reverse.is_exactly(value.algebra, value.exact().reversed())
+      and result.squared_norm.as_int() == value.exact().squared_norm(value.metric())
+      and result.squared_norm.as_int() != 0
+  } by {
+    dense.scalar_products_are_parts(value.metric(), value.exact(), value.exact().reversed())
+  }
+
   reverse = value.reversed()
   squared_norm = value.scalar_product(reverse)
   if value.is_lost_in_product(reverse, squared_norm) { fail :not_invertible }
@@ -84,10 +145,30 @@ fn parity(grade: Int) -> Int { grade % 2 }
 // Tests a value whose grades have one parity. A product of vectors gives a scalar when it's
 // multiplied by its reverse, and takes vectors to vectors.
 fn Multivector.acts_like_a_product_of_vectors(self) -> Bool fails S.Failure {
+  spec exact = @exact()
+  spec metric = @metric()
+  spec whole = @algebra.whole()
+
+  claim if succeeds and S.is_integer and result and exact.squared_norm(metric) != 0 {
+    exact.is_versor(metric, whole)
+  } by {
+    @stays_within()
+    dense.axes_tell_a_versor(metric, whole, exact)
+  }
+
   reverse = @reversed()
   if not @is_rounding_error(reverse, @times(reverse).without_scalar()) { return false }
-  basis.axes_in(@algebra.whole()).all(axis => {
-    moved = @times(@algebra.unit(axis)).times(reverse)
-    @is_rounding_error(reverse, moved.select(grade => grade != 1))
-  })
+  basis.axes_in(@algebra.whole()).all(axis => @takes_to_a_vector(axis, reverse))
+}
+
+fn Multivector.takes_to_a_vector(self, axis: Blade, reverse: Multivector<S>) -> Bool
+    fails S.Failure {
+  proved require basis.is_within(axis, @algebra.whole())
+
+  claim if succeeds and S.is_integer and result and reverse.exact() == @exact().reversed() {
+    @exact().around(@metric(), dense.term(1, axis)).has_grade(1)
+  }
+
+  moved = @times(@algebra.unit(axis)).times(reverse)
+  @is_rounding_error(reverse, moved.select(grade => grade != 1))
 }

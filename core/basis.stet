@@ -31,10 +31,21 @@ pub fn first_axes(count: Int) -> Blade {
 
 // Returns each axis of a blade as a blade of its own, in order.
 pub fn axes_in(blade: Blade) -> List<Blade> {
-  claim every found in result { is_within(found, blade) }
+  claim every found: Blade {
+    result.has(found) == (is_axis(found) and is_within(found, blade))
+  }
 
   var axes = List<Blade>()
   for index in 0..blade.bit_width() {
+    invariant every found: Blade {
+      axes.has(found) == (is_axis(found) and is_within(found, blade) and found < 1 << index)
+    }
+
+    prove every found: Blade {
+      (is_axis(found) and found < 2 << index)
+        == (found == axis(index) or (is_axis(found) and found < 1 << index))
+    }
+
     if blade & axis(index) != 0 { axes.push(axis(index)) }
   }
 

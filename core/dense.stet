@@ -1,7 +1,7 @@
 // What a multivector of integers means, for claims to use: a coefficient for every blade, with no
 // limit on its size. Nothing here runs.
 
-part proofs/sums, proofs/dense_laws, proofs/both_sides, proofs/versors
+part proofs/sums, proofs/dense_laws, proofs/both_sides, proofs/versors, proofs/motions
 
 import ./basis { Blade, Metric, Product }
 

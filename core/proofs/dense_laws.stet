@@ -130,6 +130,27 @@ pub proof fn multiples_come_out(metric: Metric, factor: Int, x: Dense, y: Dense)
   products_associate(metric, x, y, scalar(factor))
 }
 
+proof fn both_multiples_come_out(metric: Metric, factor: Int, x: Dense, y: Dense) {
+  claim x.scaled(factor)
+    .times(metric, y.scaled(factor))
+    .matches(x.times(metric, y).scaled(factor * factor))
+
+  multiples_come_out(metric, factor, x, y.scaled(factor))
+  multiples_come_out(metric, factor, x, y)
+}
+
+proof fn multiples_cancel(factor: Int, x: Dense, y: Dense) {
+  require factor != 0
+
+  claim (x.scaled(factor) == y.scaled(factor)) == x.matches(y)
+
+  if x.scaled(factor) == y.scaled(factor) {
+    prove every blade: Blade { x.at(blade) == y.at(blade) } by {
+      prove x.scaled(factor).at(blade) == y.scaled(factor).at(blade)
+    }
+  }
+}
+
 proof fn differences_distribute(metric: Metric, x: Dense, y: Dense, z: Dense) {
   claim x.minus(y).times(metric, z).matches(x.times(metric, z).minus(y.times(metric, z)))
   claim z.times(metric, x.minus(y)).matches(z.times(metric, x).minus(z.times(metric, y)))
@@ -266,4 +287,24 @@ proof fn pairs_reverse(metric: Metric, x: Dense, y: Dense, b: Blade, blade: Blad
   prove (b ^ blade) ^ b == blade by bits
 
   basis.signs_reverse(metric, b ^ blade, b)
+}
+
+pub proof fn scalar_products_are_parts(metric: Metric, x: Dense, y: Dense) {
+  claim x.multiplied(:scalar, metric, y).at(0) == x.times(metric, y).at(0)
+
+  sum_same(
+    blades(),
+    a => x.at(a) * y.weight(:scalar, metric, a, 0),
+    a => x.at(a) * y.weight(:geometric, metric, a, 0),
+  )
+}
+
+proof fn involutions_keep_scalar_products(metric: Metric, x: Dense, y: Dense) {
+  claim x.involuted().times(metric, y.involuted()).at(0) == x.times(metric, y).at(0)
+
+  sum_same(
+    blades(),
+    a => x.involuted().at(a) * y.involuted().weight(:geometric, metric, a, 0),
+    a => x.at(a) * y.weight(:geometric, metric, a, 0),
+  )
 }

@@ -14,7 +14,7 @@ pub spec fn Dense.has_grade(self, grade: Int) -> Bool {
 }
 
 pub spec fn Dense.is_undone_by_reversal(self, metric: Metric) -> Bool {
-  @squared_norm(metric) != 0 and @times(metric, @reversed()).matches(scalar(@squared_norm(metric)))
+  @squared_norm(metric) != 0 and @times(metric, @reversed()).has_grade(0)
 }
 
 pub spec fn Dense.keeps_grade_of(self, metric: Metric, blade: Blade) -> Bool {
@@ -106,11 +106,24 @@ proof fn vectors_change_grades_by_one(metric: Metric, vector: Dense, x: Dense, g
   }
 }
 
+proof fn reverses_undo(metric: Metric, v: Dense) {
+  require v.is_undone_by_reversal(metric)
+
+  spec norm = v.squared_norm(metric)
+
+  claim v.times(metric, v.reversed()) == scalar(norm), v.reversed().times(metric, v) == scalar(norm)
+
+  prove every blade: Blade { (basis.grade(blade) == 0) == (blade == 0) }
+  prove v.times(metric, v.reversed()).matches(scalar(norm))
+  inverses_have_two_sides(metric, v, v.reversed(), norm)
+}
+
 proof fn scalars_stay(metric: Metric, v: Dense, amount: Int) {
   require v.is_undone_by_reversal(metric)
 
   claim v.around(metric, scalar(amount)).matches(scalar(amount * v.squared_norm(metric)))
 
+  reverses_undo(metric, v)
   scalars_scale(metric, amount, v)
   multiples_come_out(metric, amount, v, v.reversed())
 }
@@ -141,7 +154,7 @@ proof fn images_multiply(metric: Metric, v: Dense, x: Dense, y: Dense) {
 
   (vx, back) = (v.times(metric, x), v.reversed())
   prove back.times(metric, v.times(metric, y)) == y.scaled(norm) by {
-    inverses_have_two_sides(metric, v, back, norm)
+    reverses_undo(metric, v)
     products_associate(metric, back, v, y)
     scalars_scale(metric, norm, y)
   }
@@ -184,7 +197,7 @@ proof fn images_add_up(metric: Metric, v: Dense, x: Dense, blade: Blade) {
   )
 }
 
-pub proof fn versors_keep_grades(metric: Metric, whole: Blade, v: Dense, x: Dense, grade: Int) {
+proof fn versors_keep_grades(metric: Metric, whole: Blade, v: Dense, x: Dense, grade: Int) {
   require v.is_versor(metric, whole), x.is_within(whole)
 
   claim v.around(metric, x.grade(grade)).matches(v.around(metric, x).grade(grade))
@@ -203,13 +216,22 @@ pub proof fn versors_keep_grades(metric: Metric, whole: Blade, v: Dense, x: Dens
   }
 }
 
-pub proof fn versors_keep_scalar_products(
-  metric: Metric,
-  whole: Blade,
-  v: Dense,
-  x: Dense,
-  y: Dense,
-) {
+pub proof fn versors_bring_no_grade(metric: Metric, whole: Blade, v: Dense, x: Dense, grade: Int) {
+  require v.is_versor(metric, whole), x.is_within(whole)
+  require every blade: Blade { basis.grade(blade) != grade or x.at(blade) == 0 }
+
+  claim every blade: Blade {
+    basis.grade(blade) != grade or v.around(metric, x).at(blade) == 0
+  }
+
+  prove x.grade(grade).matches(scalar(0))
+
+  scalars_stay(metric, v, 0)
+  versors_keep_grades(metric, whole, v, x, grade)
+  prove every blade: Blade { v.around(metric, x).grade(grade).at(blade) == 0 }
+}
+
+proof fn versors_keep_scalar_products(metric: Metric, whole: Blade, v: Dense, x: Dense, y: Dense) {
   require v.is_versor(metric, whole), x.is_within(whole), y.is_within(whole)
 
   spec norm = v.squared_norm(metric)
@@ -224,4 +246,43 @@ pub proof fn versors_keep_scalar_products(
   prove xy.grade(0).matches(scalar(xy.at(0)))
   scalars_stay(metric, v, xy.at(0))
   prove v.around(metric, xy).grade(0).at(0) == v.around(metric, xy).at(0)
+}
+
+proof fn images_chain(metric: Metric, w: Dense, v: Dense, x: Dense) {
+  claim w.times(metric, v).around(metric, x) == w.around(metric, v.around(metric, x))
+
+  products_reverse(metric, w, v)
+  products_associate(metric, w, v, x)
+  products_associate(metric, w.times(metric, v.times(metric, x)), v.reversed(), w.reversed())
+  products_associate(metric, w, v.times(metric, x), v.reversed())
+}
+
+proof fn reverses_move_back(metric: Metric, v: Dense, x: Dense) {
+  require v.is_undone_by_reversal(metric)
+
+  spec norm = v.squared_norm(metric)
+
+  claim v.reversed().around(metric, v.around(metric, x)).matches(x.scaled(norm * norm))
+
+  reverses_undo(metric, v)
+  images_chain(metric, v.reversed(), v, x)
+  prove scalar(norm).reversed().matches(scalar(norm))
+  scalars_scale(metric, norm, x)
+  scalars_scale(metric, norm, x.scaled(norm))
+}
+
+proof fn only_zero_goes_to_zero(metric: Metric, v: Dense, x: Dense) {
+  require v.is_undone_by_reversal(metric)
+
+  claim v.around(metric, x).matches(scalar(0)) == x.matches(scalar(0))
+
+  scalars_stay(metric, v, 0)
+  if v.around(metric, x).matches(scalar(0)) {
+    reverses_move_back(metric, v, x)
+    images_scale(metric, v.reversed(), 0, scalar(0))
+    prove scalar(0).scaled(0).matches(scalar(0))
+    prove every blade: Blade {
+      x.scaled(v.squared_norm(metric) * v.squared_norm(metric)).at(blade) == 0
+    }
+  }
 }
