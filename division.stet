@@ -49,21 +49,91 @@ fn Multivector.largest(self) -> S { @largest_term().coefficient }
 // A greatest common divisor of the coefficients. If the scalars can always divide, any coefficient
 // is one, and this is the largest.
 fn Multivector.common_factor(self) -> S fails S.Failure {
+  claim if succeeds and S.is_integer { divides_all(result.as_int(), @terms) }
+
   var common = @largest()
-  for term in @terms {
-    var remainder = term.coefficient.divided_by(common).1
+  for at, term in @terms {
+    invariant if S.is_integer { covers(common, S.zero(), @terms[..at]) }
+
+    var remainder = remainder_of(term.coefficient, common)
     while remainder != S.zero() {
-      (common, remainder) = (remainder, common.divided_by(remainder).1)
+      invariant if S.is_integer { covers(common, remainder, @terms[..at + 1]) }
+
+      (common, remainder) = (remainder, remainder_of(common, remainder))
     }
+  }
+
+  prove if S.is_integer {
+    divides(Factor { value: common.as_int() }.value, common.as_int())
   }
 
   common
 }
 
+fn remainder_of<S: Scalar>(dividend: S, divisor: S) -> S fails S.Failure {
+  claim if succeeds and S.is_integer {
+    every factor: Factor {
+      if divides_both(factor, divisor, result) { divides(factor.value, dividend.as_int()) }
+    }
+  }
+
+  (quotient, remainder) = dividend.divided_by(divisor)
+  proof if S.is_integer {
+    prove every factor: Factor {
+      if divides_both(factor, divisor, remainder) { divides(factor.value, dividend.as_int()) }
+    } by {
+      divisors.factors_divide_sums(
+        factor.value,
+        quotient.as_int(),
+        divisor.as_int(),
+        remainder.as_int(),
+      )
+    }
+  }
+
+  remainder
+}
+
+// Whatever divides both `a` and `b` divides each coefficient.
+spec fn covers<S: Scalar>(a: S, b: S, sum: [Term<S>]) -> Bool {
+  every factor: Factor {
+    if divides_both(factor, a, b) { divides_all(factor.value, sum) }
+  }
+}
+
+spec fn divides_both<S: Scalar>(factor: Factor, a: S, b: S) -> Bool {
+  divides(factor.value, a.as_int()) and divides(factor.value, b.as_int())
+}
+
+spec fn divides_all<S: Scalar>(factor: Int, sum: [Term<S>]) -> Bool {
+  every term in sum { divides(factor, term.coefficient.as_int()) }
+}
+
 // Divides out the common factor, which keeps integers small and floats near one.
 fn Multivector.reduced(self) -> Multivector<S> fails S.Failure {
+  claim if succeeds { result.is_in(@algebra) }
+  claim if succeeds and S.is_integer { @exact().is_multiple_of(result.exact()) }
+
   common = @common_factor()
-  @map(term => term.coefficient.divided_by(common).0)
+  reduced = @map(term => exact_quotient(term.coefficient, common))
+  proof if S.is_integer {
+    dense.is_a_multiple(@exact(), Factor { value: common.as_int() }, reduced.exact())
+  }
+
+  reduced
+}
+
+fn exact_quotient<S: Scalar>(dividend: S, divisor: S) -> S fails S.Failure {
+  claim if succeeds and S.is_integer and divides(divisor.as_int(), dividend.as_int()) {
+    divisor.as_int() * result.as_int() == dividend.as_int()
+  }
+
+  division = dividend.divided_by(divisor)
+  proof if S.is_integer and divides(divisor.as_int(), dividend.as_int()) {
+    divisors.factors_leave_nothing(divisor.as_int(), division.0.as_int(), division.1.as_int())
+  }
+
+  division.0
 }
 
 // With exact scalars, this means that the value is zero.
@@ -118,9 +188,16 @@ fn Multivector.is_lost_in_product(self, other: Multivector<S>, amount: S) -> Boo
 // The first reading keeps the specks of that kind, which may be real, as in a very small turn. A
 // second drops those too. There's no reading if a term of another kind is more than a speck.
 fn Multivector.readings(self, kind: fn(Int) -> Int) -> List<Multivector<S>> {
+  claim if S.is_integer {
+    every reading in result {
+      identical(reading.algebra, @algebra) and reading.exact().matches(@exact())
+    }
+  }
+
   wanted = kind(basis.grade(@largest_term().blade))
   clean = @without_specks()
   if clean.terms.any(term => kind(basis.grade(term.blade)) != wanted) { return [] }
+  proof terms.totals_are_coefficients(clean.terms)
   kept = @select(grade => kind(grade) == wanted)
   if kept.terms.size == clean.terms.size { [kept] } else { [kept, clean] }
 }
@@ -128,6 +205,9 @@ fn Multivector.readings(self, kind: fn(Int) -> Int) -> List<Multivector<S>> {
 // A speck is a term that's negligible beside the largest one with no more null axes than it has, so
 // a long translation can't make a speck of a rotation. Exact scalars have no specks.
 fn Multivector.without_specks(self) -> Multivector<S> {
+  claim identical(result.algebra, @algebra)
+  claim if S.is_integer { result.exact().matches(@exact()) }
+
   most = @terms.map(term => @null_axes_of(term)).max() else return self
   scales = List.filled_by(most + 1, count => @up_to_null_axes(count).largest())
   @algebra.of(

@@ -9,6 +9,7 @@ part algebra, products, grades, duals, division, inverse, versor, outer_factors,
 
 import ./core/basis { Blade, Metric, Product }
 import ./core/dense { Dense, Motion }
+import ./core/divisors { Factor, divides }
 import ./core/terms { Term }
 import ./scalar { Scalar }
 

@@ -14,6 +14,7 @@ pub type Versor<S: Scalar> {
 // on the type can't speak of its scalars.
 internal spec fn Versor.is_sound(self) -> Bool {
   @exact().is_sound()
+    and terms.is_tidy(@value.terms)
     and @reverse.is_exactly(@value.algebra, @value.exact().reversed())
     and @squared_norm.as_int() == @exact().squared_norm()
 }
@@ -48,6 +49,10 @@ NotWhole is Shown {
 // Reflects or rotates `target` by this value. To apply one value many times, make a Versor of it.
 pub fn Multivector.apply(self, target: Multivector<S>) -> Multivector<S>
     fails VersorError | NotWhole | S.Failure {
+  claim if succeeds and S.is_integer {
+    Versor.new(self) returns versor and versor.exact().takes(target.exact(), result.exact())
+  }
+
   Versor.new(self).apply(target)
 }
 
@@ -56,6 +61,10 @@ pub fn Multivector.apply(self, target: Multivector<S>) -> Multivector<S>
 // Nothing has to have unit length.
 pub fn Versor.new(value: Multivector<S>) -> Versor<S> fails VersorError | S.Failure {
   claim if succeeds and S.is_integer { result.is_sound() }
+  claim if succeeds and S.is_integer {
+    identical(result.value.algebra, value.algebra)
+      and value.exact().is_multiple_of(result.value.exact())
+  }
 
   if not value.is_finite() { fail :not_a_versor }
   for reading in value.readings(parity) {
@@ -112,11 +121,25 @@ proof fn Versor.brings_no_grade(self, target: Multivector<S>, grade: Int) {
 // Returns the versor that applies this one and then `next`. It doesn't test the product's form
 // again, so the drift in a long chain of floats isn't refused.
 pub fn Versor.then(self, next: Versor<S>) -> Versor<S> fails VersorError | S.Failure {
+  spec product = next.value.exact().times(@value.metric(), @value.exact())
+
+  claim if succeeds and S.is_integer { product.is_multiple_of(result.value.exact()) }
+  claim if succeeds and S.is_integer and @is_sound() and next.is_sound() { result.is_sound() } by {
+    dense.versors_multiply(@value.metric(), @value.whole(), next.value.exact(), @value.exact())
+    dense.versors_reduce(@value.metric(), @value.whole(), product, result.value.exact())
+  }
+
   Versor.from_reduced(next.value.times(@value).reduced())
 }
 
 // Returns the versor that undoes this one.
 pub fn Versor.inverse(self) -> Versor<S> {
+  claim if S.is_integer and @is_sound() {
+    result.is_sound() and result.value.exact() == @value.exact().reversed()
+  } by {
+    dense.versors_reverse(@value.metric(), @value.whole(), @value.exact())
+  }
+
   Versor { value: @reverse, reverse: @value, squared_norm: @squared_norm }
 }
 

@@ -4,6 +4,7 @@
 part proofs/sums, proofs/dense_laws, proofs/both_sides, proofs/versors, proofs/motions
 
 import ./basis { Blade, Metric, Product }
+import ./divisors { Factor }
 
 pub spec data Dense { coefficients: List<Int> } where coefficients.size == 1 << 64
 
@@ -54,6 +55,10 @@ pub spec fn Dense.scaled(self, factor: Int) -> Dense {
   claim every blade: Blade { result.at(blade) == factor * @at(blade) }
 
   of(blade => factor * @at(blade))
+}
+
+pub spec fn Dense.is_multiple_of(self, other: Dense) -> Bool {
+  any factor: Factor { other.scaled(factor.value) == self }
 }
 
 pub spec fn Dense.minus(self, other: Dense) -> Dense { @plus(other.scaled(-1)) }

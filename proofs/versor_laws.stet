@@ -1,5 +1,5 @@
-// A reflection or a rotation never changes a length, an angle or a grade. `Versor.new` claims that
-// what it returns is sound.
+// A reflection or a rotation never changes a length, an angle or a grade. `Versor.new`, `then` and
+// `inverse` claim that what they return is sound, and nothing else makes a Versor.
 
 part of proved
 

@@ -139,6 +139,12 @@ proof fn both_multiples_come_out(metric: Metric, factor: Int, x: Dense, y: Dense
   multiples_come_out(metric, factor, x, y)
 }
 
+pub proof fn is_a_multiple(multiple: Dense, factor: Factor, x: Dense) {
+  require x.scaled(factor.value).matches(multiple)
+
+  claim multiple.is_multiple_of(x)
+}
+
 proof fn multiples_cancel(factor: Int, x: Dense, y: Dense) {
   require factor != 0
 

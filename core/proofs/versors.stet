@@ -286,3 +286,96 @@ proof fn only_zero_goes_to_zero(metric: Metric, v: Dense, x: Dense) {
     }
   }
 }
+
+pub proof fn versors_multiply(metric: Metric, whole: Blade, w: Dense, v: Dense) {
+  require w.is_versor(metric, whole), v.is_versor(metric, whole)
+
+  claim w.times(metric, v).is_versor(metric, whole)
+
+  wv = w.times(metric, v)
+  products_stay_within(metric, whole, w, v)
+  prove wv.times(metric, wv.reversed())
+      == scalar(v.squared_norm(metric) * w.squared_norm(metric)) by {
+    images_chain(metric, w, v, scalar(1))
+    scalars_stay(metric, v, 1)
+    scalars_stay(metric, w, v.squared_norm(metric))
+    scalars_scale(metric, 1, wv)
+    prove wv.scaled(1).matches(wv)
+  }
+
+  prove every blade: Blade {
+    if basis.is_within(blade, whole) { wv.keeps_grade_of(metric, blade) }
+  } by {
+    image = v.around(metric, term(1, blade))
+    images_chain(metric, w, v, term(1, blade))
+    images_stay_within(metric, whole, v, term(1, blade))
+    prove image.grade(basis.grade(blade)).matches(image)
+    versors_keep_grades(metric, whole, w, image, basis.grade(blade))
+  }
+}
+
+proof fn images_stay_within(metric: Metric, whole: Blade, v: Dense, x: Dense) {
+  require v.is_within(whole), x.is_within(whole)
+
+  claim v.around(metric, x).is_within(whole)
+
+  products_stay_within(metric, whole, v, x)
+  products_stay_within(metric, whole, v.times(metric, x), v.reversed())
+}
+
+pub proof fn versors_reduce(metric: Metric, whole: Blade, multiple: Dense, v: Dense) {
+  require multiple.is_versor(metric, whole), multiple.is_multiple_of(v)
+
+  claim v.is_versor(metric, whole)
+
+  prove every factor: Factor {
+    if v.scaled(factor.value) == multiple { v.is_versor(metric, whole) }
+  } by {
+    versors_divide(metric, whole, factor.value, v)
+  }
+}
+
+proof fn versors_divide(metric: Metric, whole: Blade, factor: Int, v: Dense) {
+  require v.scaled(factor).is_versor(metric, whole)
+
+  claim v.is_versor(metric, whole)
+
+  multiple = v.scaled(factor)
+  prove multiple.reversed().matches(v.reversed().scaled(factor))
+  both_multiples_come_out(metric, factor, v, v.reversed())
+  prove factor != 0 and v.is_undone_by_reversal(metric)
+  prove every blade: Blade {
+    if basis.is_within(blade, whole) { v.keeps_grade_of(metric, blade) }
+  } by {
+    multiples_come_out(metric, factor, v, term(1, blade))
+    both_multiples_come_out(metric, factor, v.times(metric, term(1, blade)), v.reversed())
+    prove multiple.keeps_grade_of(metric, blade)
+  }
+}
+
+// The versor takes a blade's image under the reverse back to the blade. It keeps each grade apart,
+// so that image can't have had another.
+pub proof fn versors_reverse(metric: Metric, whole: Blade, v: Dense) {
+  require v.is_versor(metric, whole)
+
+  spec back = v.reversed()
+
+  claim back.is_versor(metric, whole), back.reversed() == v
+  claim back.squared_norm(metric) == v.squared_norm(metric)
+
+  prove back.reversed().matches(v)
+  reverses_undo(metric, v)
+  prove back.is_undone_by_reversal(metric)
+  prove every blade: Blade {
+    if basis.is_within(blade, whole) { back.keeps_grade_of(metric, blade) }
+  } by {
+    (image, grade) = (back.around(metric, term(1, blade)), basis.grade(blade))
+    images_stay_within(metric, whole, back, term(1, blade))
+    reverses_move_back(metric, back, term(1, blade))
+    versors_keep_grades(metric, whole, v, image, grade)
+    prove v.around(metric, image).grade(grade).matches(v.around(metric, image))
+    reverses_move_back(metric, v, image)
+    reverses_move_back(metric, v, image.grade(grade))
+    multiples_cancel(v.squared_norm(metric) * v.squared_norm(metric), image, image.grade(grade))
+  }
+}
