@@ -31,6 +31,7 @@ pub fn first_axes(count: Int) -> Blade {
 
 // Returns each axis of a blade as a blade of its own, in order.
 pub fn axes_in(blade: Blade) -> List<Blade> {
+  claim every found in result { is_within(found, blade) }
   claim every found: Blade {
     result.has(found) == (is_axis(found) and is_within(found, blade))
   }
