@@ -153,3 +153,32 @@ pub proof fn first_axis_comes_off(metric: Metric, blade: Blade, whole: Blade) {
 pub proof fn an_axis_changes_a_grade_by_one(axis: Blade, blade: Blade) {
   claim if grade(axis) == 1 { (grade(axis ^ blade) - grade(blade)).abs() == 1 }
 }
+
+// Each product is the part of the geometric one that has a certain grade.
+pub proof fn products_keep_their_grades(product: Product, metric: Metric, a: Blade, b: Blade) {
+  spec wanted = match product {
+    :geometric => grade(a ^ b)
+    :outer => grade(a) + grade(b)
+    :inner => (grade(a) - grade(b)).abs()
+    :left_contraction => grade(b) - grade(a)
+    :right_contraction => grade(a) - grade(b)
+    :scalar => 0
+  }
+
+  claim sign(product, metric, a, b)
+    == if grade(a ^ b) == wanted { sign(:geometric, metric, a, b) } else { 0 }
+
+  (shared, only_a, only_b) = (a & b, a & ~b, b & ~a)
+  grades_add_up(shared, only_a)
+  grades_add_up(shared, only_b)
+  grades_add_up(only_a, only_b)
+  prove shared ^ only_a == a and shared ^ only_b == b and only_a ^ only_b == a ^ b by bits
+}
+
+proof fn grades_add_up(a: Blade, b: Blade) {
+  require a & b == 0
+
+  claim grade(a ^ b) == grade(a) + grade(b),
+    (grade(a) == 0) == (a == 0),
+    (grade(b) == 0) == (b == 0)
+}
