@@ -1,4 +1,4 @@
-import multivector { Algebra, Component }
+import multivector { Algebra, AxisError, Component, NotWhole, VersorError }
 import multivector/scalar { Overflow }
 
 expect Algebra<Int>.euclidean(["x", "y", "x"]) fails :repeated_axis("x")
@@ -43,4 +43,14 @@ test "an Int that overflows is a failure" {
   line = Algebra<Int>.euclidean(["x"])
   expect line.vector([Int.max_value()]).plus(line.axis("x")) fails Overflow {}
   expect line.vector([Int.min_value()]).negated() fails Overflow {}
+}
+
+test "each failure says what's wrong" {
+  expect "{AxisError.too_many_axes(65)}" == "an algebra has at most 64 axes, and not 65"
+  expect "{AxisError.blank_name}" == "an axis needs a name"
+  expect "{AxisError.repeated_axis("x")}" == "the axis x is named twice"
+  expect "{AxisError.unknown_axis("y")}" == "there's no axis named y"
+  expect "{VersorError.not_a_versor}".contains("isn't a product of vectors")
+  expect "{VersorError.not_invertible}".contains("has no inverse")
+  expect "{NotWhole {}}".contains("use Fraction") and "{Overflow {}}".contains("use big.Integer")
 }

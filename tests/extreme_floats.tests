@@ -44,3 +44,11 @@ test "an inverse isn't polished forever when its error creeps down" {
   expect value.inverse() is some(inverse)
     and samples.is_close(value.times(inverse), space.one(), 1e-15)
 }
+
+test "an infinity or a NaN has no inverse or factors, and isn't a versor" {
+  plane = samples.with_squares<F64>([:one, :one])
+  value =
+    plane.vector([each(F64.infinity(), -F64.infinity(), F64.infinity() * 0.0), each(0.0, 1.0)])
+  expect value.inverse() is none and not value.is_blade() and not value.is_product_of_vectors()
+  expect value.apply(plane.one()) fails :not_a_versor
+}

@@ -1,5 +1,5 @@
 import big { Integer }
-import multivector { Algebra, Multivector, Square }
+import multivector { Algebra, GeometricFactors, Multivector, NotWhole, Square }
 import multivector/fraction { Fraction }
 import multivector/scalar { Scalar }
 import ./modular { Mod5 }
@@ -45,6 +45,12 @@ test "a rotation in a plane of null vectors needs four mirrors" {
 
   flat = samples.with_squares<Int>([:zero, :zero, :one])
   expect expect_factors(flat.one().plus(flat.term(1, ["a", "b"]))) == 4
+}
+
+test "factors that were changed aren't rounded when they're multiplied back" {
+  plane = Algebra<Int>.euclidean(["x", "y"])
+  factors = GeometricFactors { scale: 1, divisor: each(2, 0), vectors: [plane.vector([2, 3])] }
+  expect factors.product(plane) fails NotWhole {}
 }
 
 test "values that aren't products" {

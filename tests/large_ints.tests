@@ -124,8 +124,9 @@ test "a quotient is exact, or it isn't whole or doesn't fit" (
   divisor: Large,
 ) {
   a = value(samples.algebra<Int>(signature), sum, n => n)
-  exact = as_fractions(a).divided_by(Fraction(divisor.number()))
-  found = a.divided_by(divisor.number()) catch Overflow(_) {
+  number = each(divisor.number(), -1)
+  exact = as_fractions(a).divided_by(Fraction(number))
+  found = a.divided_by(number) catch Overflow(_) {
     expect exact is some(quotient) and not fits(quotient)
     return
   }
