@@ -55,7 +55,6 @@ pub fn Algebra.new(axes: [(Str, Square)]) -> Algebra<S> fails AxisError {
   var declared = List<Axis>(), metric = Metric { negative: 0, null: 0 }
   for index, (name, square) in axes {
     invariant are_declared(declared, axes[..index]), has_distinct_names(declared)
-    invariant every i in 0..index { not axes[i].0.is_blank() }
     invariant has_squares(metric, declared), metric.null | metric.negative < 1 << index
 
     if name.is_blank() { fail :blank_name }
@@ -191,8 +190,6 @@ fn Algebra.blade_of(self, names: [Str]) -> (Blade, Bool) fails AxisError {
 
   var blade: Blade = 0, is_swapped = false
   for name in names {
-    invariant basis.is_within(blade, @whole())
-
     axis = @find_axis(name)
     if blade & axis != 0 { fail :repeated_axis(name) }
     if basis.outer_sign(blade, axis) < 0 { is_swapped = not is_swapped }

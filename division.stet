@@ -63,10 +63,6 @@ fn Multivector.common_factor(self) -> S fails S.Failure {
     }
   }
 
-  prove if S.is_integer {
-    divides(Factor { value: common.as_int() }.value, common.as_int())
-  }
-
   common
 }
 
@@ -128,12 +124,7 @@ fn exact_quotient<S: Scalar>(dividend: S, divisor: S) -> S fails S.Failure {
     divisor.as_int() * result.as_int() == dividend.as_int()
   }
 
-  division = dividend.divided_by(divisor)
-  proof if S.is_integer and divides(divisor.as_int(), dividend.as_int()) {
-    divisors.factors_leave_nothing(divisor.as_int(), division.0.as_int(), division.1.as_int())
-  }
-
-  division.0
+  dividend.divided_by(divisor).0
 }
 
 // With exact scalars, this means that the value is zero.

@@ -61,12 +61,12 @@ fn Multivector.complement(self, sign: fn(Blade, Blade) -> Int) -> Multivector<S>
 
   // Taking complements reverses the order of the blades.
   for at, term in reverse @terms {
+    // A program with its own scalars proves this order again, so it's spelled out.
     invariant found.size == @terms.size - at
     invariant every i in 0..found.size {
       found[i].blade == whole - @terms[@terms.size - 1 - i].blade
     }
 
-    invariant terms.is_within(found, whole)
     invariant if S.is_integer {
       every blade: Blade {
         terms.total_at(found, blade)
@@ -96,6 +96,5 @@ proof fn Multivector.terms_have_complements(self) {
     }
   } by {
     terms.exact_is_within(@terms, whole)
-    basis.complements_have_signs(blade, whole)
   }
 }

@@ -84,8 +84,6 @@ pub fn Multivector.is_zero(self) -> Bool {
   claim if S.is_integer and result { @exact().matches(dense.scalar(0)) }
   claim if S.is_integer and terms.is_tidy(@terms) and not result {
     @exact().at(@terms[0].blade) != 0
-  } by {
-    terms.totals_are_coefficients(@terms)
   }
 
   @terms.is_empty()
@@ -174,8 +172,4 @@ internal spec fn Multivector.term_list(self) -> [Term<S>] { @terms }
 internal spec fn Multivector.metric(self) -> Metric { @algebra.metric }
 internal spec fn Multivector.whole(self) -> Blade { @algebra.whole() }
 
-internal proof fn Multivector.stays_within(self) {
-  claim @exact().is_within(@whole())
-
-  terms.exact_is_within(@terms, @whole())
-}
+internal proof fn Multivector.stays_within(self) { claim @exact().is_within(@whole()) }

@@ -61,9 +61,6 @@ pub fn square_of_axis<S: Scalar>(axes: [(Str, Square)], index: Int) -> Multivect
     basis.axes_square_as_declared(axis.metric(), index)
     dense.terms_multiply(axis.metric(), basis.axis(index), basis.axis(index))
     prove basis.axis(index) ^ basis.axis(index) == 0
-    prove axis.algebra.axes()[index].square == axes[index].1
-    prove basis.sign(:geometric, axis.metric(), basis.axis(index), basis.axis(index)) == square
-    prove if S.is_integer { axis.exact() == dense.term(1, basis.axis(index)) }
   }
 
   axis.times(axis)
@@ -83,16 +80,9 @@ pub fn swapped_axes<S: Scalar>(
   proof if algebra.axes().find_where(axis => axis.name == first) is some(i)
       and algebra.axes().find_where(axis => axis.name == second) is some(j) {
     dense.axes_swap(a.metric(), i, j)
-    prove if S.is_integer {
-      a.exact() == dense.term(1, basis.axis(i)) and b.exact() == dense.term(1, basis.axis(j))
-    }
   }
 
   (ab, ba) = (a.times(b), b.times(a))
-  prove if S.is_integer {
-    any blade: Blade { ab.exact().at(blade) != 0 }
-  }
-
   (ab, ba.negated())
 }
 

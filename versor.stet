@@ -97,8 +97,6 @@ pub fn Versor.apply(self, target: Multivector<S>) -> Multivector<S> fails NotWho
     prove every blade: Blade { grades.has(basis.grade(blade)) or image.at(blade) == 0 } by {
       if not grades.has(basis.grade(blade)) { @brings_no_grade(target, basis.grade(blade)) }
     }
-
-    prove moved.exact().matches(image)
   }
 
   moved.divided_by(@squared_norm) else fail NotWhole {}

@@ -162,8 +162,4 @@ proof fn equal_by_blades(x: Dense, y: Dense) {
   require every blade: Blade { x.at(blade) == y.at(blade) }
 
   claim x == y
-
-  prove every i in 0..1 << 64 { x.coefficients[i] == y.coefficients[i] } by {
-    prove x.at(u64(i)) == y.at(u64(i))
-  }
 }

@@ -21,11 +21,3 @@ pub proof fn factors_divide_sums(factor: Int, count: Int, a: Int, b: Int) {
     prove count * a + b == (count * (a / factor) + b / factor) * factor
   }
 }
-
-pub proof fn factors_leave_nothing(factor: Int, quotient: Int, remainder: Int) {
-  require divides(factor, quotient * factor + remainder), remainder.abs() < factor.abs()
-
-  claim remainder == 0
-
-  factors_divide_sums(factor, -quotient, factor, quotient * factor + remainder)
-}

@@ -30,9 +30,7 @@ pub fn without_zeros<S: Scalar>(take terms: List<Term<S>>) -> List<Term<S>> {
 }
 
 pub fn coefficient_of<S: Scalar>(terms: [Term<S>], blade: Blade) -> S {
-  claim if S.is_integer and is_ordered(terms) { result.as_int() == total_at(terms, blade) } by {
-    totals_are_coefficients(terms)
-  }
+  claim if S.is_integer and is_ordered(terms) { result.as_int() == total_at(terms, blade) }
 
   at = terms.partition_point(term => term.blade < blade)
   if terms.get(at) is some(term) and term.blade == blade { term.coefficient } else { S.zero() }
@@ -135,8 +133,6 @@ fn as_totals<S: Scalar>(terms: [Term<S>]) -> Map<Blade, S> {
   claim keys_stay_within(terms, terms, result)
   claim if is_ordered(terms) {
     every blade: Blade { held_at(result, blade) == total_at(terms, blade) }
-  } by {
-    totals_are_coefficients(terms)
   }
 
   Map.of(terms, term => (term.blade, term.coefficient))

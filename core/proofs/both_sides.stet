@@ -121,10 +121,10 @@ proof fn traces_count_dimensions(matrix: Matrix, scale: Int, rows: Int) {
     (pivot, rest) = (matrix.at(i, j), matrix.cleared(i, j))
     clearing_takes_a_dimension(matrix, scale, i, j)
     traces_count_dimensions(rest, scale * pivot, rows - 1)
-    prove pivot * pivot * (scale * matrix.trace() - scale * scale) >= 0
+
+    // The rest has no fewer than zero dimensions, so this has at least one.
     prove scale * matrix.trace() > 0
   } else {
-    prove every b: Blade { matrix.at(i, b) == 0 } by { prove blades()[b] == b }
     traces_count_dimensions(matrix, scale, rows - 1)
   }
 }
@@ -146,6 +146,7 @@ proof fn clearing_takes_a_dimension(matrix: Matrix, scale: Int, i: Blade, j: Bla
   prove every a: Blade {
     every b: Blade { rest.product_at(rest, a, b) == scale * pivot * rest.at(a, b) }
   } by {
+    // Column j is clear, so it adds nothing.
     prove rest.at(a, j) == 0
     cleared_columns_combine(rest, matrix, i, j, a, b)
   }

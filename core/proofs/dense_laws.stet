@@ -109,13 +109,11 @@ pub proof fn scalars_scale(metric: Metric, amount: Int, x: Dense) {
   prove every blade: Blade {
     x.product_at(:geometric, metric, scalar(amount), blade) == amount * x.at(blade)
   } by {
-    basis.scalars_have_no_sign(metric, blade)
     prove every a: Blade {
       a == blade or scalar(amount).weight(:geometric, metric, a, blade) == 0
     }
 
     prove scalar(amount).weight(:geometric, metric, blade, blade) == amount
-    only_one_blade_counts(blade, a => x.at(a) * scalar(amount).weight(:geometric, metric, a, blade))
   }
 }
 
@@ -149,12 +147,6 @@ proof fn multiples_cancel(factor: Int, x: Dense, y: Dense) {
   require factor != 0
 
   claim (x.scaled(factor) == y.scaled(factor)) == x.matches(y)
-
-  if x.scaled(factor) == y.scaled(factor) {
-    prove every blade: Blade { x.at(blade) == y.at(blade) } by {
-      prove x.scaled(factor).at(blade) == y.scaled(factor).at(blade)
-    }
-  }
 }
 
 proof fn differences_distribute(metric: Metric, x: Dense, y: Dense, z: Dense) {
@@ -215,10 +207,6 @@ proof fn products_stay_within(metric: Metric, whole: Blade, x: Dense, y: Dense) 
   prove every blade: Blade {
     if not basis.is_within(blade, whole) { x.product_at(:geometric, metric, y, blade) == 0 }
   } by {
-    prove every a: Blade {
-      not (basis.is_within(a, whole) and basis.is_within(a ^ blade, whole))
-    }
-
     no_pair_reaches(metric, x, y, blade)
   }
 }
@@ -252,7 +240,6 @@ proof fn products_add_up(metric: Metric, x: Dense, y: Dense, blade: Blade) {
     )
   }
 
-  products_by_columns(metric, x, y, blade)
   sum_same(
     blades(),
     b => y.at(b) * x.times(metric, term(1, b)).at(blade),

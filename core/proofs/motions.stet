@@ -48,6 +48,7 @@ pub proof fn moves_keep_scalar_products(
     both_multiples_come_out(metric, norm, moved_x, moved_y)
   }
 
+  // Each scalar product is the scalar part of a geometric one.
   scalar_products_are_parts(metric, x, y)
   scalar_products_are_parts(metric, moved_x, moved_y)
 }
@@ -74,7 +75,6 @@ pub proof fn moves_keep_grades(
   }
 
   only_zero_goes_to_zero(motion.metric, motion.value, motion.flipped(part))
-  prove scalar(0).scaled(norm).matches(scalar(0))
   multiples_cancel(norm, moved_part, scalar(0))
   prove motion.flipped(part).matches(scalar(0)) == part.matches(scalar(0))
 }

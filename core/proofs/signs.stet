@@ -90,12 +90,6 @@ pub proof fn axes_come_off(axes: Blade, blade: Blade) {
   claim axes ^ blade == blade - axes, blade ^ axes == blade - axes, is_within(axes ^ blade, blade)
 }
 
-pub proof fn complements_have_signs(blade: Blade, whole: Blade) {
-  claim if is_within(blade ^ whole, whole) {
-    outer_sign(blade ^ whole, blade) != 0 and outer_sign(blade, blade ^ whole) != 0
-  }
-}
-
 pub proof fn scalars_have_no_sign(metric: Metric, blade: Blade) {
   claim sign(:geometric, metric, 0, blade) == 1, sign(:geometric, metric, blade, 0) == 1
 }
@@ -146,8 +140,6 @@ pub proof fn first_axis_comes_off(metric: Metric, blade: Blade, whole: Blade) {
     rest < blade
   claim grade(rest) == grade(blade) - 1
   claim sign(:geometric, metric, first, rest) == 1
-
-  prove flips(metric, first) & rest == 0 and first & rest == 0 by bits
 }
 
 pub proof fn an_axis_changes_a_grade_by_one(axis: Blade, blade: Blade) {

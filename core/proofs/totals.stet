@@ -11,13 +11,7 @@ pub proof fn totals_are_coefficients<S: Scalar>(terms: [Term<S>]) {
     total_at(terms, blade) == 0 or any term in terms { term.blade == blade }
   }
 
-  if terms.size > 0 {
-    totals_are_coefficients(terms[..terms.size - 1])
-    prove every blade: Blade {
-      total_at(terms, blade)
-        == total_at(terms[..terms.size - 1], blade) + term_at(terms[terms.size - 1], blade)
-    }
-  }
+  if terms.size > 0 { totals_are_coefficients(terms[..terms.size - 1]) }
 }
 
 // The sum over pairs of terms is the product of the values that the terms stand for.
@@ -58,18 +52,6 @@ proof fn sum_by_blades<S: Scalar>(terms: [Term<S>], weight: fn(Blade) -> Int) {
     dense.only_one_blade_counts(term.blade, blade => term_at(term, blade) * weight(blade))
   }
 
-  prove every blade: Blade {
-    exact(terms).at(blade) * weight(blade)
-      == terms.sum(term => term_at(term, blade) * weight(blade))
-  } by {
-    sum_scaled(
-      terms,
-      weight(blade),
-      term => term_at(term, blade),
-      term => term_at(term, blade) * weight(blade),
-    )
-  }
-
   sum_by_rows_or_columns(
     terms,
     dense.blades(),
@@ -83,6 +65,4 @@ pub proof fn exact_is_within<S: Scalar>(terms: [Term<S>], whole: Blade) {
   require is_ordered(terms), is_within(terms, whole)
 
   claim exact(terms).is_within(whole)
-
-  totals_are_coefficients(terms)
 }

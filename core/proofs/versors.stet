@@ -101,8 +101,6 @@ proof fn vectors_change_grades_by_one(metric: Metric, vector: Dense, x: Dense, g
     prove every a: Blade { vector.at(a) == 0 or x.at(a ^ blade) == 0 } by {
       basis.an_axis_changes_a_grade_by_one(a, blade)
     }
-
-    no_pair_reaches(metric, vector, x, blade)
   }
 }
 
@@ -205,6 +203,7 @@ proof fn versors_keep_grades(metric: Metric, whole: Blade, v: Dense, x: Dense, g
   prove every blade: Blade {
     v.around(metric, x.grade(grade)).at(blade) == v.around(metric, x).grade(grade).at(blade)
   } by {
+    // Both images are sums over the terms of x, and only those of this grade reach the blade.
     images_add_up(metric, v, x, blade)
     images_add_up(metric, v, x.grade(grade), blade)
     sum_scaled(
@@ -228,7 +227,6 @@ pub proof fn versors_bring_no_grade(metric: Metric, whole: Blade, v: Dense, x: D
 
   scalars_stay(metric, v, 0)
   versors_keep_grades(metric, whole, v, x, grade)
-  prove every blade: Blade { v.around(metric, x).grade(grade).at(blade) == 0 }
 }
 
 proof fn versors_keep_scalar_products(metric: Metric, whole: Blade, v: Dense, x: Dense, y: Dense) {
@@ -245,7 +243,6 @@ proof fn versors_keep_scalar_products(metric: Metric, whole: Blade, v: Dense, x:
   versors_keep_grades(metric, whole, v, xy, 0)
   prove xy.grade(0).matches(scalar(xy.at(0)))
   scalars_stay(metric, v, xy.at(0))
-  prove v.around(metric, xy).grade(0).at(0) == v.around(metric, xy).at(0)
 }
 
 proof fn images_chain(metric: Metric, w: Dense, v: Dense, x: Dense) {
@@ -306,6 +303,7 @@ pub proof fn versors_multiply(metric: Metric, whole: Blade, w: Dense, v: Dense) 
   prove every blade: Blade {
     if basis.is_within(blade, whole) { wv.keeps_grade_of(metric, blade) }
   } by {
+    // The product moves the blade by v and then by w, and each keeps its grade.
     image = v.around(metric, term(1, blade))
     images_chain(metric, w, v, term(1, blade))
     images_stay_within(metric, whole, v, term(1, blade))
@@ -319,7 +317,6 @@ proof fn images_stay_within(metric: Metric, whole: Blade, v: Dense, x: Dense) {
 
   claim v.around(metric, x).is_within(whole)
 
-  products_stay_within(metric, whole, v, x)
   products_stay_within(metric, whole, v.times(metric, x), v.reversed())
 }
 
@@ -365,7 +362,6 @@ pub proof fn versors_reverse(metric: Metric, whole: Blade, v: Dense) {
 
   prove back.reversed().matches(v)
   reverses_undo(metric, v)
-  prove back.is_undone_by_reversal(metric)
   prove every blade: Blade {
     if basis.is_within(blade, whole) { back.keeps_grade_of(metric, blade) }
   } by {
