@@ -22,9 +22,21 @@ pub fn Multivector.select(self, wanted: fn(Int) -> Bool) -> Multivector<S> {
   @algebra.of(@terms.filter(term => wanted(basis.grade(term.blade))))
 }
 
-pub fn Multivector.even_part(self) -> Multivector<S> { @select(grade => grade % 2 == 0) }
+pub fn Multivector.even_part(self) -> Multivector<S> {
+  claim if S.is_integer {
+    result.exact().scaled(2).matches(@exact().plus(@exact().involuted()))
+  }
 
-pub fn Multivector.odd_part(self) -> Multivector<S> { @select(grade => grade % 2 == 1) }
+  @select(grade => grade % 2 == 0)
+}
+
+pub fn Multivector.odd_part(self) -> Multivector<S> {
+  claim if S.is_integer {
+    result.exact().scaled(2).matches(@exact().minus(@exact().involuted()))
+  }
+
+  @select(grade => grade % 2 == 1)
+}
 
 // Returns the grades whose parts aren't zero, lowest first.
 pub fn Multivector.grades(self) -> List<Int> {
