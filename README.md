@@ -54,19 +54,36 @@ A product takes time for each pair of terms, so the number of terms matters more
 | `big.Integer` | Exact, at any size. With either integer, `apply` fails with `NotWhole` if the answer would need fractions. |
 | `Fraction`, from `geometry/multivector/fraction` | Exact, and can always divide. `Fraction(2, 3)` is two thirds. |
 | `F64`, `F32` | Rounded. Inverses, versors and factors put up with an error of 1e-10, or 1e-4 for F32, relative to the largest numbers involved. |
-| Your own | Give it a line for the trait `Scalar`, from `geometry/multivector/scalar`, as tests/modular.tests does for the integers modulo five. |
+| Your own | Give it a line for the trait `Scalar`, from `geometry/multivector/scalar`, as tests/modular.tests does for the integers modulo five. If it never rounds, say `is_exact = true` there. Your first release then proves some of this package's claims again, which takes from ten seconds to a minute or so. |
 
 With floats, a product such as `m.times(v).times(m)` often has a *speck* of rounding in another grade. A speck is a term that's within the error above of zero, relative to the largest term that has no more axes squaring to zero than it has. A value with specks tests, factors, reflects and rotates as it would without them, to within that error, and a larger stray term is refused, but for the exceptions at the top of NOTES.md. So `1e-17 + x^y` is a blade, but the long translation `1 + 1e12 x^w` isn't. Exact scalars have no specks. Sums, products, `==` and printing keep every term.
 
 ## How sure it is
 
-**Proved,** for every signature:
-- In the rule that gives products their signs, each axis has the square that the signature gives it, and swapping two axes changes the sign. Turning named axes into a signature is only tested.
-- With `Int` or `big.Integer`, the geometric and outer products are exactly associative.
-- With those scalars, the outer product of any number of dependent vectors is zero.
+"Integers" here means `Int` and `big.Integer`, in any signature of up to 64 axes. The proofs cover the calls that return an answer, so with `Int`, not those that fail with `Overflow`. They take the claims of Stet's own `std` and `big` as given. proved.stet has the laws, and each call has its own claims.
 
-With `Int`, these cover the calls that don't fail with `Overflow`.
+**Proved, for any scalars:**
+- `Algebra.new` succeeds just when it has at most 64 names, with none blank or repeated. The rule that gives products their signs then has the square that you declared for each name, and changes the sign when two axes are swapped.
+- A value never has two terms with the same axes, or an axis that its algebra lacks.
 
-**Checked on every call:** an inverse is returned only if it multiplies back to one, and factors only if they rebuild the value. That's exact for exact scalars, and to within the error above for floats. For factors, that error is relative to the value's largest term.
+**Proved, for integers:**
+- The axis that you ask for by name squares to what you declared, and swapping two axes changes the sign of their product.
+- The geometric and outer products are exactly associative.
+- The outer product of any number of dependent vectors is zero.
+- No answer is wrapped or rounded. Sums, multiples, quotients, every product, parts by grade, the changes of sign by grade, duals, `apply` and `factors.product` all give what arithmetic with no limit gives. `divided_by` gives none only for a remainder or a divisor of zero, and `apply` fails with `NotWhole` only if its answer isn't whole. That an `Overflow` has a real cause is only tested.
+- A versor keeps every grade and every scalar product, and so every length and angle. That goes for one from `then` or `inverse` too. That it's the reflection or rotation you meant, that `then` and `inverse` chain and undo it, and that every product of vectors with an inverse is accepted, are only tested.
+- If a value times its inverse is one, so is the inverse times the value.
 
-**Only tested:** everything else. That includes that an inverse or factors are found whenever they exist, that a versor keeps lengths, angles and grades, the inner products and duals, fractions, the accuracy of floats, and which specks are forgiven.
+**Checked on every call,** since a search finds these answers and isn't proved:
+- An inverse is returned only if it multiplies back to one. Integers test one side, and the other is proved. Other scalars that say `is_exact`, such as fractions, test both. The rest, such as floats, test only the value times the inverse.
+- Factors are returned only if they're vectors and rebuild the value.
+
+For scalars that say `is_exact`, it's proved that no answer gets around those checks, and that they compare exactly. They multiply by this package's own products, which are proved only for integers. With floats, they allow the error above, which for factors is relative to the value's largest term, and that's only tested.
+
+**Only tested:** everything else. That includes:
+- that an inverse or factors are found whenever they exist, and that the searches end;
+- the arithmetic of fractions and floats, and so the laws above with those scalars;
+- the accuracy of floats, and which specks are forgiven;
+- the sign that the order of the names gives in `term` and `coefficient`, `components`, and printing.
+
+Generated tests compare the arithmetic with a model worked by hand, in algebras of up to 64 axes. Their values have few terms. Inverses, versors and factors are tested there too, on values that use a few of the axes. test/large.stet has full values in eight dimensions.
