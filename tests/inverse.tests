@@ -85,3 +85,9 @@ test "a long translation has an inverse" {
   shift = line.term(1 << 60, ["x", "w"])
   expect line.one().plus(shift).inverse() == line.one().minus(shift)
 }
+
+test "the inverse of a float vector is a vector" {
+  space = samples.with_squares<F64>([:one; 6])
+  value = space.vector([0.1, 0.2, 0.3, 0.5, 0.7, F64(each(1..=20)) / 10.0])
+  expect value.inverse().map(inverse => inverse.grades()) == [1]
+}
