@@ -144,18 +144,14 @@ test "a larger stray term is refused, however long the translation" (
   }
 }
 
-fn draw_vector(space: Algebra<F64>, edit rng: random.Rng) -> Multivector<F64> {
-  space.vector(List.filled_by(space.dimension(), _ => rng.float() - 0.5))
-}
-
 test "a blade that's rotated or projected by multiplying out is still a blade" (seed: u64) {
   var rng = random.new(seed)
   space = samples.with_squares<F64>(List.filled(3 + rng.below(3), :one))
-  rotor = draw_vector(space, edit rng).times(draw_vector(space, edit rng))
+  rotor = samples.draw_vector(space, edit rng).times(samples.draw_vector(space, edit rng))
   plane = rotor.grade(2)
   var blade = space.one()
   for grade in 1..=2 {
-    blade = blade.outer(draw_vector(space, edit rng))
+    blade = blade.outer(samples.draw_vector(space, edit rng))
     rotated = rotor.times(blade).times(rotor.reversed())
     projected = blade.left_contraction(plane).times(plane.reversed())
     for value in [rotated, projected] {

@@ -1,6 +1,7 @@
 // Plain values that tests can generate, and the algebras and multivectors that they stand for.
 
 import multivector { Algebra, Multivector, Square }
+import random
 import multivector/scalar { Scalar }
 
 // Small coefficients often cancel, which is where the special cases are.
@@ -49,6 +50,10 @@ pub fn vector<S: Scalar>(space: Algebra<S>, coordinates: Coordinates) -> Multive
 
 pub fn vectors<S: Scalar>(space: Algebra<S>, rows: [Coordinates]) -> List<Multivector<S>> {
   rows.first_items(6).map(row => vector(space, row))
+}
+
+pub fn draw_vector(space: Algebra<F64>, edit rng: random.Rng) -> Multivector<F64> {
+  space.vector(List.filled_by(space.dimension(), _ => rng.float() - 0.5))
 }
 
 pub fn outer_product<S: Scalar>(space: Algebra<S>, factors: [Multivector<S>]) -> Multivector<S> {

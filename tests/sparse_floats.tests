@@ -1,0 +1,28 @@
+// Each product of floats leaves specks where terms should have cancelled. A call that multiplies
+// those again soon has terms of every grade, and in a wide algebra it would never finish.
+
+import multivector { Algebra, Multivector, Square }
+import random
+import ./samples
+import ./wide_samples
+
+// Nine axes leave room for grades that the values don't have.
+fn draw_algebra(edit rng: random.Rng) -> Algebra<F64> {
+  var squares = List.filled(9, Square.all[rng.below(2)])
+  for place in wide_samples.places(9, rng.below(4), edit rng) { squares[place] = :zero }
+  wide_samples.algebra<F64>(squares)
+}
+
+fn draw_vectors(space: Algebra<F64>, count: Size, edit rng: random.Rng) -> List<Multivector<F64>> {
+  List.filled_by(count, _ => samples.draw_vector(space, edit rng))
+}
+
+test "an inverse has only the grades that it has with exact scalars" (seed: u64) {
+  var rng = random.new(seed)
+  space = draw_algebra(edit rng)
+  vectors = draw_vectors(space, 1 + rng.below(3), edit rng)
+  product = samples.geometric_product(space, vectors)
+  for value in [product, space.scalar(2.0).plus(vectors[0])] {
+    expect value.inverse().map(inverse => inverse.grades()) == value.grades()
+  }
+}
