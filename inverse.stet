@@ -41,7 +41,7 @@ fn Multivector.without_scalar(self) -> Multivector<S> { @select(grade => grade >
 // The quick way, for a value such as a vector that gives a scalar when multiplied by its reverse.
 fn Multivector.inverse_by_reversal(self) -> Multivector<S>? fails S.Failure {
   cofactor = @reduced().reversed()
-  product = @times(cofactor)
+  product = @times_without_noise(cofactor)
   if product.without_scalar().is_zero() { cofactor.divided_by(product.scalar_part()) } else { none }
 }
 
@@ -54,7 +54,7 @@ fn Multivector.inverse_by_elimination(self) -> Multivector<S>? fails S.Failure {
   unscaled = try multiple.cofactor.divided_by(multiple.product.scalar_part())
   var inverse = body.polish_inverse(try unscaled.divided_by(body.common_factor()))
   for _ in 0..basis.grade(@algebra.metric.null).bit_width() {
-    inverse = inverse.plus(inverse.times(@error_of(inverse)))
+    inverse = inverse.plus(inverse.times_without_noise(@error_of(inverse)))
   }
 
   inverse
@@ -65,7 +65,7 @@ fn Multivector.inverse_by_elimination(self) -> Multivector<S>? fails S.Failure {
 fn Multivector.polish_inverse(self, take guess: Multivector<S>) -> Multivector<S> fails S.Failure {
   var best = guess, error = @error_of(best)
   loop {
-    next = best.plus(best.times(error))
+    next = best.plus(best.times_without_noise(error))
     next_error = @error_of(next)
     if not error.largest().is_larger(next_error.plus(next_error).largest()) { return best }
     (best, error) = (next, next_error)
@@ -73,7 +73,7 @@ fn Multivector.polish_inverse(self, take guess: Multivector<S>) -> Multivector<S
 }
 
 fn Multivector.error_of(self, inverse: Multivector<S>) -> Multivector<S> fails S.Failure {
-  @algebra.one().minus(@times(inverse))
+  @algebra.one().minus(@times_without_noise(inverse))
 }
 
 // The value that's being inverted, times `cofactor`, is `product`.

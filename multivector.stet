@@ -5,7 +5,8 @@
 
 pub module
 
-part algebra, products, grades, duals, division, inverse, versor, outer_factors, geometric_factors
+part algebra, products, grades, duals, division, noise, inverse, versor
+part outer_factors, geometric_factors
 
 import ./core/basis { Blade, Metric, Product }
 import ./core/dense { Dense, Motion }

@@ -31,11 +31,23 @@ fn draw_vector<S: Scalar>(space: Algebra<S>, draw: fn() -> S) -> Multivector<S> 
   space.vector(List.filled_by(space.dimension(), _ => draw()))
 }
 
+fn is_close(a: Multivector<F64>, b: Multivector<F64>) -> Bool {
+  a.minus(b).components().all(error => error.coefficient.abs() < 1e-11)
+}
+
 fn inverts_floats(edit rng: random.Rng) -> Bool {
   space = mixed_algebra<F64>(8)
   value = full_value(space, () => rng.float() - 0.5)
-  inverse = value.inverse() else return false
-  value.times(inverse).minus(space.one()).components().all(error => error.coefficient.abs() < 1e-11)
+  value.inverse() is some(inverse) and is_close(value.times(inverse), space.one())
+}
+
+fn inverts_wide_floats(edit rng: random.Rng) -> Bool {
+  space = mixed_algebra<F64>(64)
+  a = draw_vector(space, () => rng.float() - 0.5)
+  b = draw_vector(space, () => rng.float() - 0.5)
+  [a, a.plus(space.one()), a.outer(b)].all(value => {
+    value.inverse() is some(inverse) and is_close(value.times(inverse), space.one())
+  })
 }
 
 fn inverts_fractions(edit rng: random.Rng) -> Bool {
@@ -78,6 +90,7 @@ fn confirm<E>(job: Str, passes: fn() -> Bool fails E) fails E {
 fn main() {
   var rng = random.new(1)
   confirm("inverting floats", () => inverts_floats(edit rng))
+  confirm("inverting wide floats", () => inverts_wide_floats(edit rng))
   confirm("inverting fractions", () => inverts_fractions(edit rng))
   confirm("factoring a blade", () => factors_a_blade(edit rng))
   confirm("factoring a product", () => factors_a_product(edit rng))

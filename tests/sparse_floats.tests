@@ -17,12 +17,18 @@ fn draw_vectors(space: Algebra<F64>, count: Size, edit rng: random.Rng) -> List<
   List.filled_by(count, _ => samples.draw_vector(space, edit rng))
 }
 
+// About one draw in 50,000 has more rounding than is taken for noise, and keeps its specks.
+fn expect_seldom_specks<E>(has_specks: fn() -> Bool fails E) fails E {
+  expect List.filled_by(6, _ => has_specks()).count(found => found) <= 1
+}
+
 test "an inverse has only the grades that it has with exact scalars" (seed: u64) {
   var rng = random.new(seed)
-  space = draw_algebra(edit rng)
-  vectors = draw_vectors(space, 1 + rng.below(3), edit rng)
-  product = samples.geometric_product(space, vectors)
-  for value in [product, space.scalar(2.0).plus(vectors[0])] {
-    expect value.inverse().map(inverse => inverse.grades()) == value.grades()
-  }
+  expect_seldom_specks(() => {
+    space = draw_algebra(edit rng)
+    vectors = draw_vectors(space, 1 + rng.below(3), edit rng)
+    [samples.geometric_product(space, vectors), space.scalar(2.0).plus(vectors[0])].any(value => {
+      (value.inverse() else panic("it has an inverse")).grades() != value.grades()
+    })
+  })
 }

@@ -1,0 +1,48 @@
+// Keeping floats sparse. Terms that should cancel in a product leave noise in their last few bits.
+// If a search multiplied that again, it would soon have a term for every set of axes.
+
+part of multivector
+
+// The geometric product, less the terms that are only noise. Each is judged by the numbers that
+// have just the same null axes, since every null axis has a unit of its own.
+fn Multivector.times_without_noise(self, other: Multivector<S>) -> Multivector<S> fails S.Failure {
+  product = @times(other)
+  if S.is_exact { return product }
+
+  var scales = product.largest_by_null_axes()
+  theirs = other.largest_by_null_axes()
+  for left, a in @largest_by_null_axes() {
+    for right, b in theirs {
+      if left & right == 0 { keep_larger(edit scales, left | right, a.times(b)) }
+    }
+  }
+
+  product.map(term => {
+    scale = scales.get(term.blade & @algebra.metric.null) else panic("it has this term")
+    if is_noise(term.coefficient, scale) { S.zero() } else { term.coefficient }
+  })
+}
+
+// The largest coefficient for each set of null axes that some term has.
+fn Multivector.largest_by_null_axes(self) -> Map<Blade, S> {
+  var largest = Map<Blade, S>()
+  for term in @terms {
+    keep_larger(edit largest, term.blade & @algebra.metric.null, term.coefficient)
+  }
+
+  largest
+}
+
+fn keep_larger<S: Scalar>(edit largest: Map<Blade, S>, axes: Blade, amount: S) {
+  edit held = largest.get_or_insert(axes, amount)
+  if amount.is_larger(held) { held = amount }
+}
+
+// Whether `amount` is within the last six bits of `scale`. That's far less than the promised
+// error, so dropping it costs next to no accuracy.
+fn is_noise<S: Scalar>(amount: S, scale: S) -> Bool fails S.Failure {
+  if not amount.is_negligible(scale) { return false }
+  var sixty_four = S.one()
+  for _ in 0..6 { sixty_four = sixty_four.plus(sixty_four) }
+  scale.plus(amount.divided_by(sixty_four).0) == scale
+}
