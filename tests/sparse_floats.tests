@@ -32,3 +32,11 @@ test "an inverse has only the grades that it has with exact scalars" (seed: u64)
     })
   })
 }
+
+test "the dual of a float vector in 24 axes has geometric factors" {
+  var rng = random.new(1)
+  space = wide_samples.algebra<F64>([:one; 24])
+  value = samples.draw_vector(space, edit rng).dual()
+  factors = value.geometric_factors() else panic("a blade is a product")
+  expect factors.vectors.size == 23 and samples.is_close(factors.product(space), value, 1e-11)
+}
