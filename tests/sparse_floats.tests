@@ -19,7 +19,12 @@ fn draw_vectors(space: Algebra<F64>, count: Size, edit rng: random.Rng) -> List<
 
 // About one draw in 50,000 has more rounding than is taken for noise, and keeps its specks.
 fn expect_seldom_specks<E>(has_specks: fn() -> Bool fails E) fails E {
-  expect List.filled_by(6, _ => has_specks()).count(found => found) <= 1
+  var count = 0
+  for _ in 0..6 {
+    if has_specks() { count += 1 }
+  }
+
+  expect count <= 1
 }
 
 test "an inverse has only the grades that it has with exact scalars" (seed: u64) {
@@ -39,4 +44,14 @@ test "the dual of a float vector in 24 axes has geometric factors" {
   value = samples.draw_vector(space, edit rng).dual()
   factors = value.geometric_factors() else panic("a blade is a product")
   expect factors.vectors.size == 23 and samples.is_close(factors.product(space), value, 1e-11)
+}
+
+test "a blade's geometric factors multiply back to its one grade" (seed: u64) {
+  var rng = random.new(seed)
+  expect_seldom_specks(() => {
+    space = draw_algebra(edit rng)
+    blade = samples.outer_product(space, draw_vectors(space, 1 + rng.below(2), edit rng)).dual()
+    factors = blade.geometric_factors() else panic("a blade is a product")
+    factors.product(space).grades() != blade.grades()
+  })
 }
