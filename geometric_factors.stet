@@ -156,7 +156,7 @@ fn Algebra.product_of(self, vectors: [Multivector<S>]) -> Multivector<S> fails S
     invariant product.algebra.metric == @metric
     invariant if S.is_integer { product.exact() == exact_product(@metric, vectors[..at]) }
 
-    product = product.times(vector)
+    product = product.times_without_noise(vector)
   }
 
   product
@@ -218,7 +218,7 @@ fn Remainder.take_off(self, mirror: Multivector<S>) -> (Multivector<S>, Remainde
 // Divides by `mirror`, up to a scalar. Returns none if it's null or leads nowhere.
 fn Remainder.without(self, mirror: Multivector<S>) -> Remainder<S>? fails S.Failure {
   if mirror.is_null_vector() { return none }
-  rest = try Remainder.new(@value.times(mirror), @span.size - 1)
+  rest = try Remainder.new(@value.times_without_noise(mirror), @span.size - 1)
   if rest.is_stuck() { none } else { rest }
 }
 

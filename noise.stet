@@ -6,6 +6,8 @@ part of multivector
 // The geometric product, less the terms that are only noise. Each is judged by the numbers that
 // have just the same null axes, since every null axis has a unit of its own.
 fn Multivector.times_without_noise(self, other: Multivector<S>) -> Multivector<S> fails S.Failure {
+  claim if succeeds and S.is_integer { result.is_product(:geometric, self, other) }
+
   product = @times(other)
   if S.is_exact { return product }
 
@@ -41,6 +43,8 @@ fn keep_larger<S: Scalar>(edit largest: Map<Blade, S>, axes: Blade, amount: S) {
 // Whether `amount` is within the last six bits of `scale`. That's far less than the promised
 // error, so dropping it costs next to no accuracy.
 fn is_noise<S: Scalar>(amount: S, scale: S) -> Bool fails S.Failure {
+  claim if succeeds and S.is_integer and result { amount.as_int() == 0 }
+
   if not amount.is_negligible(scale) { return false }
   var sixty_four = S.one()
   for _ in 0..6 { sixty_four = sixty_four.plus(sixty_four) }
