@@ -91,3 +91,14 @@ test "the inverse of a float vector is a vector" {
   value = space.vector([0.1, 0.2, 0.3, 0.5, 0.7, F64(each(1..=20)) / 10.0])
   expect value.inverse().map(inverse => inverse.grades()) == [1]
 }
+
+test "a float value with a boost and null axes has an inverse" {
+  space = samples.with_squares<F64>([:one, :one, :minus_one, :zero, :zero, :zero])
+  value = samples.geometric_product(space, [
+    space.vector([0.6, 0.8, 0.9999, 0.1, 0.2, 0.3]),
+    space.vector([0.7, -0.3, 0.1, 0.5, -0.4, 0.9]),
+    space.scalar(2.0).plus(space.axis("a")),
+  ])
+  expect value.inverse() is some(inverse)
+    and samples.is_close(value.times(inverse), space.one(), 1e-9)
+}
