@@ -1,5 +1,6 @@
 import big { Integer }
-import multivector { Algebra, Multivector }
+import multivector { Algebra, Multivector, Square }
+import random
 import multivector/fraction { Fraction }
 import ./modular { Mod5 }
 import ./samples { Signature, Sum }
@@ -101,4 +102,20 @@ test "a float value with a boost and null axes has an inverse" {
   ])
   expect value.inverse() is some(inverse)
     and samples.is_close(value.times(inverse), space.one(), 1e-9)
+}
+
+test "a product of floats that have inverses has one, in any signature" (seed: u64) {
+  var rng = random.new(seed)
+  others =
+    List.filled_by(4, _ => if rng.below(2) == 0 { Square.zero } else { Square.all[rng.below(2)] })
+  space = samples.with_squares<F64>(others + [Square.one, Square.minus_one])
+  (x, t) = (space.axis("e"), space.axis("f"))
+  gap = F64(10.0).powi(-1 - rng.below(6))
+  var value = space.scalar(2.0).plus(x).times(x.plus(t.scaled(1.0 - gap)))
+  for _ in 0..rng.below(4) {
+    value = value.times(x.scaled(2.0).plus(samples.draw_vector(space, edit rng)))
+  }
+
+  inverse = value.inverse() else panic("it has an inverse")
+  expect samples.is_close(value.times(inverse), space.one(), 1e-10 / gap)
 }
