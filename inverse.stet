@@ -57,7 +57,8 @@ fn Multivector.inverse_by_elimination(self) -> Multivector<S>? fails S.Failure {
     inverse = inverse.plus(inverse.times_without_noise(@error_of(inverse)))
   }
 
-  inverse
+  // Those steps magnify rounding again.
+  if S.is_exact or body.terms.size == @terms.size { inverse } else { @polish_inverse(inverse) }
 }
 
 // Restores the digits that floats lose in elimination, by Newton's method while it halves the
