@@ -90,3 +90,10 @@ test "a thousand small turns in floats make a whole one" {
   point = space.vector([1.0, 2.0, 3.0, 4.0])
   expect samples.is_close(turn.apply(point), point, 1e-11) and step.apply(point).grades() == [1]
 }
+
+test "a very long translation doesn't change a length" {
+  space = Algebra<F32>.new([("x", :one), ("y", :one), ("z", :one), ("w", :zero)])
+  shift = space.one().plus(space.term(2e22, ["x", "w"]))
+  across = space.vector([0.0, 0.6, 0.8, 0.0])
+  expect shift.apply(across) == across
+}
