@@ -1,5 +1,6 @@
 import math { pi }
 import multivector { Algebra, NotWhole, Versor }
+import random
 import multivector/fraction { Fraction }
 import ./samples { Coordinates, Signature, Sum }
 
@@ -96,4 +97,25 @@ test "a very long translation doesn't change a length" {
   shift = space.one().plus(space.term(2e22, ["x", "w"]))
   across = space.vector([0.0, 0.6, 0.8, 0.0])
   expect shift.apply(across) == across
+}
+
+test "how far a versor translates has no say in how it turns" (seed: u64) {
+  var rng = random.new(seed)
+  space = samples.with_squares<F64>([:one, :one, :one, :zero])
+  null = space.axis("d")
+  distance = F64(10.0).powi(rng.below(290))
+  var near = space.one(), far = space.one(), chain = Versor.new(space.one())
+  for _ in 0..=rng.below(4) {
+    mirror = samples.draw_vector(space, edit rng)
+    shifted = mirror.plus(null.scaled(distance))
+    (near, far) = (mirror.times(near), shifted.times(far))
+    chain = chain.then(Versor.new(shifted))
+  }
+
+  // An outer product with the null axis leaves out the terms that a translation changes.
+  size = F64(10.0).powi(-rng.below(290))
+  target = samples.draw_vector(space, edit rng).scaled(size)
+  for moved in [far.apply(target), chain.apply(target)] {
+    expect samples.is_close(moved.outer(null), near.apply(target).outer(null), 1e-10 * size)
+  }
 }
