@@ -68,7 +68,7 @@ pub fn Versor.new(value: Multivector<S>) -> Versor<S> fails VersorError | S.Fail
 
   if not value.is_finite() { fail :not_a_versor }
   for reading in value.readings(parity) {
-    reduced = reading.reduced()
+    reduced = reading.reduced_as_versor()
     if reduced.acts_like_a_product_of_vectors() { return Versor.from_reduced(reduced) }
   }
 
@@ -127,7 +127,7 @@ pub fn Versor.then(self, next: Versor<S>) -> Versor<S> fails VersorError | S.Fai
     dense.versors_reduce(@value.metric(), @value.whole(), product, result.value.exact())
   }
 
-  Versor.from_reduced(next.value.times(@value).reduced())
+  Versor.from_reduced(next.value.times(@value).reduced_as_versor())
 }
 
 // Returns the versor that undoes this one.
@@ -158,6 +158,18 @@ fn Versor.from_reduced(take value: Multivector<S>) -> Versor<S> fails VersorErro
   squared_norm = value.scalar_product(reverse)
   if value.is_lost_in_product(reverse, squared_norm) { fail :not_invertible }
   Versor { value, reverse, squared_norm }
+}
+
+// Like `reduced`, but with floats it's the terms with no null axis that are brought near one. They
+// alone make the norm, which would underflow beside a long translation.
+fn Multivector.reduced_as_versor(self) -> Multivector<S> fails S.Failure {
+  claim if succeeds and S.is_integer {
+    result.is_in(@algebra) and @exact().is_multiple_of(result.exact())
+  }
+
+  if S.is_exact or S.is_integer { return @reduced() }
+  scaled = @divided_by(@up_to_null_axes(0).largest()) else return @reduced()
+  if scaled.is_finite() { scaled } else { @reduced() }
 }
 
 // The grades of a product of vectors are all even or all odd.
