@@ -119,3 +119,13 @@ test "how far a versor translates has no say in how it turns" (seed: u64) {
     expect samples.is_close(moved.outer(null), near.apply(target).outer(null), 1e-10 * size)
   }
 }
+
+test "a long chain of turns doesn't change a length" {
+  space = Algebra<F32>.euclidean(["x", "y", "z", "w"])
+  turn = space.one().plus(space.term(0.01, ["x", "y"]))
+  step = Versor.new(turn.plus(space.pseudoscalar().scaled(1e-5)))
+  var chain = step
+  for _ in 0..20_000 { chain = chain.then(step) }
+  moved = chain.apply(space.axis("x"))
+  expect (moved.scalar_product(moved) - 1.0).abs() <= 1e-5
+}
