@@ -1,5 +1,5 @@
 import math { pi }
-import multivector { Algebra, NotWhole, Versor }
+import multivector { Algebra, NotWhole, Square, Versor }
 import random
 import multivector/fraction { Fraction }
 import ./samples { Coordinates, Signature, Sum }
@@ -128,4 +128,35 @@ test "a long chain of turns doesn't change a length" {
   for _ in 0..20_000 { chain = chain.then(step) }
   moved = chain.apply(space.axis("x"))
   expect (moved.scalar_product(moved) - 1.0).abs() <= 1e-5
+}
+
+test "a turn that's doubled again and again is still a versor" (seed: u64) {
+  var rng = random.new(seed)
+  var squares = List.filled(4 + rng.below(3), Square.all[rng.below(2)])
+  for _ in 0..rng.below(2) { squares[rng.below(squares.size)] = :zero }
+  space = samples.with_squares<F64>(squares)
+  mirrors = List.filled_by(1 + rng.below(6), _ => samples.draw_vector(space, edit rng))
+  var chain = Versor.new(samples.geometric_product(space, mirrors))
+  for _ in 0..60 { chain = chain.then(chain) }
+  chain = chain.then(Versor.new(mirrors[0]))
+
+  (a, b) = (samples.draw_vector(space, edit rng), samples.draw_vector(space, edit rng))
+  expect (chain.apply(a).scalar_product(chain.apply(b)) - a.scalar_product(b)).abs() <= 1e-13
+  expect Versor.new(chain.value) succeeds
+}
+
+test "a chain of floats is the product of its mirrors" (
+  signature: Signature,
+  rows: List<Coordinates>,
+) {
+  space = samples.algebra<F64>(signature)
+  mirrors = samples.vectors(space, rows).filter(v => v.scalar_product(v) != 0.0)
+
+  // Small whole coordinates make this product exact.
+  whole = Versor.new(samples.geometric_product(space, mirrors.reversed()))
+  var chain = Versor.new(space.one())
+  for mirror in mirrors { chain = chain.then(Versor.new(mirror)) }
+  expect [whole.value, whole.value.negated()].any(
+    value => samples.is_close(chain.value, value, 1e-10)
+  )
 }
