@@ -36,6 +36,8 @@ pub fn Multivector.divided_by(self, divisor: S) -> Multivector<S>? fails S.Failu
 }
 
 fn Multivector.largest_term(self) -> Term<S> {
+  claim basis.is_within(result.blade, @algebra.whole())
+
   var largest = @terms.first() else return Term { blade: 0, coefficient: S.zero() }
   for term in @terms {
     if term.coefficient.is_larger(largest.coefficient) { largest = term }

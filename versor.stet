@@ -116,8 +116,8 @@ proof fn Versor.brings_no_grade(self, target: Multivector<S>, grade: Int) {
   dense.versors_bring_no_grade(@value.metric(), target.algebra.whole(), @value.exact(), x, grade)
 }
 
-// Returns the versor that applies this one and then `next`. It doesn't test the product's form
-// again, so the drift in a long chain of floats isn't refused.
+// Returns the versor that applies this one and then `next`. With floats, rounding may shift a long
+// chain's angles, but it stays a series of reflections.
 pub fn Versor.then(self, next: Versor<S>) -> Versor<S> fails VersorError | S.Failure {
   spec product = next.value.exact().times(@value.metric(), @value.exact())
 
@@ -127,7 +127,7 @@ pub fn Versor.then(self, next: Versor<S>) -> Versor<S> fails VersorError | S.Fai
     dense.versors_reduce(@value.metric(), @value.whole(), product, result.value.exact())
   }
 
-  Versor.from_reduced(next.value.times(@value).reduced_as_versor())
+  Versor.from_reduced(next.value.times(@value).without_drift().reduced_as_versor())
 }
 
 // Returns the versor that undoes this one.
@@ -170,6 +170,29 @@ fn Multivector.reduced_as_versor(self) -> Multivector<S> fails S.Failure {
   if S.is_exact or S.is_integer { return @reduced() }
   scaled = @divided_by(@up_to_null_axes(0).largest()) else return @reduced()
   if scaled.is_finite() { scaled } else { @reduced() }
+}
+
+// Puts a rounded product of versors back in the form of one. In any signature, a versor whose
+// scalar part is one is 1 + B + B^B / 2! + B^B^B / 3! and so on, where B is its part of grade two.
+// So this makes the largest term the scalar, and works out the higher parts afresh.
+fn Multivector.without_drift(take self) -> Multivector<S> fails S.Failure {
+  claim if succeeds and S.is_integer { identical(result, self) }
+
+  if S.is_exact or S.is_integer { return self }
+  pivot = @up_to_null_axes(0).largest_term().blade
+  if @terms.all(term => basis.grade(term.blade ^ pivot) <= 2) { return self }
+
+  axes = @algebra.unit(pivot)
+  shifted = @times(axes)
+  area = shifted.grade(2).divided_by(shifted.scalar_part()) else return self
+  var sum = @algebra.one().plus(area), power = area, count = S.one()
+  while not power.is_negligible(S.one()) {
+    count = count.plus(S.one())
+    power = power.outer(area).divided_by(count) else return self
+    sum = sum.plus(power)
+  }
+
+  sum.times(axes)
 }
 
 // The grades of a product of vectors are all even or all odd.

@@ -2,6 +2,7 @@ import math { pi }
 import multivector { Algebra, NotWhole, Square, Versor }
 import random
 import multivector/fraction { Fraction }
+import ./modular { Mod5 }
 import ./samples { Coordinates, Signature, Sum }
 
 test "a vector reflects, and a product of two rotates" {
@@ -159,4 +160,19 @@ test "a chain of floats is the product of its mirrors" (
   expect [whole.value, whole.value.negated()].any(
     value => samples.is_close(chain.value, value, 1e-10)
   )
+}
+
+test "a chain is exact with scalars that don't say they are" (
+  signature: Signature,
+  rows: List<Coordinates>,
+  start: Coordinates,
+) {
+  space = samples.algebra<Mod5>(signature)
+  point = samples.vector(space, start)
+  var expected = point, chain = Versor.new(space.one())
+  for mirror in samples.vectors(space, rows).filter(v => not v.times(v).is_zero()) {
+    (expected, chain) = (mirror.apply(expected), chain.then(Versor.new(mirror)))
+  }
+
+  expect chain.apply(point) == expected
 }
