@@ -2,7 +2,7 @@
 // multiple of such a number keeps growing, so a search mustn't wait for that.
 
 import multivector/scalar { Scalar }
-import ./samples
+import ./samples { Coordinates, Signature }
 
 type Residue = Int where -8 <= it <= 8
 data Mod17 { residue: Residue }
@@ -26,4 +26,16 @@ Mod17 is Scalar {
 test "a vector of residues is a product of vectors" {
   line = samples.with_squares<Mod17>([:one, :zero])
   expect line.vector([modulo(3), modulo(8)]).is_product_of_vectors()
+}
+
+test "every search ends with the right answer" (signature: Signature, rows: List<Coordinates>) {
+  space = samples.algebra<Mod17>(signature)
+  vectors = samples.vectors(space, rows)
+  blade = samples.outer_product(space, vectors)
+  product = samples.geometric_product(space, vectors)
+  expect blade.outer_factors().map(factors => factors.product(space)) == blade
+  expect product.geometric_factors().map(factors => factors.product(space)) == product
+
+  value = product.times(space.scalar(modulo(3)).plus(space.pseudoscalar()))
+  expect (value.inverse() is none) == vectors.any(vector => vector.times(vector).is_zero())
 }
