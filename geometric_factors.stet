@@ -94,13 +94,13 @@ fn Multivector.find_vectors_ending_in(
 // The units in which to try measuring the null axes. Any unit has the same products. But if their
 // terms are far larger than the rest, the search may pick a mirror that's nearly null and lose its
 // digits, and too large a unit magnifies their rounding error. So this doubles the unit until the
-// terms are even, if the scalars can always divide.
+// terms are even, if the scalars can always divide and for as long as they don't wrap around.
 fn Multivector.null_units(self) -> List<S> fails S.Failure {
   var units: List<S> = [S.one()], unit = S.one()
   fewest = @terms.map(term => @null_axes_of(term)).min() else return units
   (near, far) = (@up_to_null_axes(fewest).largest(), @up_to_null_axes(fewest + 1).largest())
   if near.divided_by(far).1 != S.zero() { return units }
-  while far.is_larger(near.times(unit)) {
+  while far.is_larger(near.times(unit)) and unit.plus(unit).is_larger(unit) {
     unit = unit.plus(unit)
     units.push(unit)
   }
