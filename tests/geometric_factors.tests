@@ -110,3 +110,9 @@ test "a null product has factors when its first vector is long on two null axes"
   factors = value.geometric_factors() else panic("a product has factors")
   expect samples.is_close(factors.product(space), value, 18e-10 * length)
 }
+
+test "small turns in two planes of null axes are a product" {
+  space = samples.with_squares<F64>([:zero, :zero, :zero, :zero, :one])
+  turns = [["a", "b"], ["c", "d"]].map(axes => space.one().plus(space.term(1e-6, axes)))
+  expect samples.geometric_product(space, turns).is_product_of_vectors()
+}
