@@ -1,5 +1,6 @@
 import big { Integer }
 import multivector { Algebra, GeometricFactors, Multivector, NotWhole, Square }
+import random
 import multivector/fraction { Fraction }
 import multivector/scalar { Scalar }
 import ./modular { Mod5 }
@@ -115,4 +116,23 @@ test "small turns in two planes of null axes are a product" {
   space = samples.with_squares<F64>([:zero, :zero, :zero, :zero, :one])
   turns = [["a", "b"], ["c", "d"]].map(axes => space.one().plus(space.term(1e-6, axes)))
   expect samples.geometric_product(space, turns).is_product_of_vectors()
+}
+
+test "turns of any size are a product, however many axes are null" (seed: u64) {
+  var rng = random.new(seed)
+  var squares = List.filled(6, Square.zero)
+  for _ in 0..=rng.below(4) { squares[rng.below(6)] = Square.all[rng.below(2)] }
+  space = samples.with_squares<F64>(squares)
+  var value = if rng.below(2) == 0 { space.one() } else { samples.draw_vector(space, edit rng) }
+  for _ in 0..=rng.below(3) {
+    plane = samples.draw_vector(space, edit rng).outer(samples.draw_vector(space, edit rng))
+    value = value.times(space.one().plus(plane.scaled(F64(10.0).powi(-rng.below(14)))))
+  }
+
+  factors = value.geometric_factors() else panic("a product has factors")
+  expect samples.is_close(
+    samples.geometric_product(space, factors.vectors).scaled(factors.scale),
+    value,
+    2e-10,
+  )
 }
