@@ -75,7 +75,28 @@ fn Multivector.geometric_factors_from(self, reading: Multivector<S>) -> Geometri
     }
   }
 
-  none
+  // No spare axis raises a small turn among null axes, so take those turns off first.
+  turns = try reading.mirrors_of_null_turns()
+  @factors_of(try reading.find_vectors_ending_in(spares + turns, S.one()))
+}
+
+// Returns mirrors for the turns that a versor of floats makes in planes of two null axes. If x
+// squares to one, then 1 + m^n is the product of x + m, x + m + n, x and x - n.
+fn Multivector.mirrors_of_null_turns(self) -> List<Multivector<S>>? fails S.Failure {
+  if S.is_exact { return none }
+  null = @algebra.whole() & @algebra.metric.null
+  x = @algebra.unit(try basis.axes_in(@algebra.whole() & ~null).first())
+  area = try @area_beside(@algebra.unit(@up_to_null_axes(0).largest_term().blade))
+  var turns = area.minus(area.up_to_null_axes(1)), mirrors = List<Multivector<S>>()
+  for axis in basis.axes_in(null) {
+    (m, n) = (turns.strip(axis), @algebra.unit(axis))
+    if m.is_zero() { continue }
+    leaning = x.plus(m.scaled(x.scalar_product(x)))
+    mirrors.append([copy leaning, leaning.plus(n), copy x, x.minus(n)])
+    turns = turns.minus(m.outer(n))
+  }
+
+  mirrors
 }
 
 // Measures the null axes in `unit` while it searches.
@@ -85,7 +106,7 @@ fn Multivector.find_vectors_ending_in(
   unit: S,
 ) -> List<Multivector<S>>? fails S.Failure {
   rescaled = @map_null_axes(amount => amount.divided_by(unit).0)
-  found = try rescaled.times(@algebra.product_of(last)).find_vectors()
+  found = try rescaled.times(@algebra.product_of(last.reversed())).find_vectors()
   var vectors = found.map(vector => vector.map_null_axes(amount => amount.times(unit)))
   vectors.extend(last)
   vectors

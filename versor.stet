@@ -183,8 +183,7 @@ fn Multivector.without_drift(take self) -> Multivector<S> fails S.Failure {
   if @terms.all(term => basis.grade(term.blade ^ pivot) <= 2) { return self }
 
   axes = @algebra.unit(pivot)
-  shifted = @times(axes)
-  area = shifted.grade(2).divided_by(shifted.scalar_part()) else return self
+  area = @area_beside(axes) else return self
   var sum = @algebra.one().plus(area), power = area, count = S.one()
   while not power.is_negligible(S.one()) {
     count = count.plus(S.one())
@@ -193,6 +192,12 @@ fn Multivector.without_drift(take self) -> Multivector<S> fails S.Failure {
   }
 
   sum.times(axes)
+}
+
+// The part of grade two in this value times `axes`, once its scalar part is scaled to one.
+fn Multivector.area_beside(self, axes: Multivector<S>) -> Multivector<S>? fails S.Failure {
+  shifted = @times(axes)
+  shifted.grade(2).divided_by(shifted.scalar_part())
 }
 
 // The grades of a product of vectors are all even or all odd.
