@@ -93,6 +93,7 @@ pub fn Multivector.is_zero(self) -> Bool {
 pub fn Multivector.plus(self, other: Multivector<S>) -> Multivector<S> fails S.Failure {
   require @algebra == other.algebra
 
+  claim if succeeds { result.is_in(@algebra) }
   claim if succeeds and S.is_integer {
     every blade: Blade {
       result.exact().at(blade) == @exact().at(blade) + other.exact().at(blade)
@@ -105,6 +106,7 @@ pub fn Multivector.plus(self, other: Multivector<S>) -> Multivector<S> fails S.F
 pub fn Multivector.minus(self, other: Multivector<S>) -> Multivector<S> fails S.Failure {
   require @algebra == other.algebra
 
+  claim if succeeds { result.is_in(@algebra) }
   claim if succeeds and S.is_integer {
     every blade: Blade {
       result.exact().at(blade) == @exact().at(blade) - other.exact().at(blade)

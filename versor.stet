@@ -53,6 +53,12 @@ pub fn Multivector.apply(self, target: Multivector<S>) -> Multivector<S>
     Versor.new(self) returns versor and versor.exact().takes(target.exact(), result.exact())
   }
 
+  claim if fails NotWhole and S.is_integer {
+    Versor.new(self) returns versor and any blade: Blade {
+      versor.exact().image_of(target.exact()).at(blade) % versor.squared_norm.as_int() != 0
+    }
+  }
+
   Versor.new(self).apply(target)
 }
 
