@@ -23,6 +23,23 @@ fn draw_product(edit rng: random.Rng, length: F64) -> Multivector<F64> {
   product
 }
 
+// These are the hardest: there are two null axes or more, and only some of the vectors are long.
+fn draw_mixed_product(edit rng: random.Rng) -> Multivector<F64> {
+  squares: List<Square> = [:one, :minus_one, :zero, :one, :zero, Square.all[rng.below(3)]]
+  space = Algebra<F64>.new(List.filled_by(6, index => (names[index], squares[index])))
+  var product = space.one()
+  for _ in 0..=rng.below(6) {
+    length = if rng.below(2) == 0 { 0.0 } else { F64(2.0).powi(30) }
+    coordinates = squares.map(square => {
+      F64(rng.below(7) - 3) * if square == :zero { length } else { 1.0 }
+    })
+
+    product = product.times(space.vector(coordinates))
+  }
+
+  product
+}
+
 fn largest(value: Multivector<F64>) -> F64 {
   value.components().map(part => part.coefficient.abs()).max() else 0.0
 }
@@ -38,6 +55,10 @@ fn main() -> u8 {
   for _ in 0..100_000 {
     length = F64(2.0).powi(rng.below(50))
     if not has_factors(draw_product(edit rng, length)) { missed += 1 }
+  }
+
+  for _ in 0..20_000 {
+    if not has_factors(draw_mixed_product(edit rng)) { missed += 1 }
   }
 
   Console.print("{missed} products had no factors")
