@@ -37,7 +37,7 @@ pub trait Scalar: Owned + Copy + Equal + Shown {
     }
 
   // Whether this is further from zero than `other`. It picks what to divide by, so a type that
-  // rounds has to provide it.
+  // rounds has to provide it. It's always false for a type that leaves it out, as Fraction does.
   is_larger(self, _other: Self) -> Bool uses nothing { false }
 
   // Whether this could be just the rounding error of work on numbers as large as `scale`. An exact
