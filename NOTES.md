@@ -1,10 +1,8 @@
 # Notes
 
 ## Open questions
-- **Should a long translation hide a fault within a blade's own grade?** A stray term is to be judged against terms with no more null axes, and by that rule `x^y + 1e12 z^w` is no blade. But two parallel float planes meet in a value of just that form, which is a blade but for rounding, so rule 8 wins and both are blades. In the same way, `1 + 1e12 v^w`, with both axes null, gets the geometric factors of `1e12 v^w`, which meet rule 5.
-- **Should rounding in another grade be forgiven where the rule for specks can't tell it from a fault?** `1e-17 + x^w` is refused, since it's a multiple of a long translation. So is rounding in a term with two null axes, if it's large beside a value whose real terms have only one. Both could be blades but for rounding, and the second is common: with two null axes and coordinates of 1e12 on them, nine in ten products `m v m` of vectors are no blade. I followed the rule for specks, since accepting them would let a long translation hide a fault.
-- **Should a strong boost be refused, or moved less accurately?** Today it's both, by its strength, which is its largest coefficient, squared, over its squared norm. `apply` loses about as many digits as that has, so it can pass the promised error and break rule 6 with no failure. From 1e10, or 1e4 for F32, the versor is refused as having no inverse. A translation in a conformal algebra is such a boost, so F32 refuses one longer than 200. The alternatives are to refuse sooner, or to let the caller choose the error.
-- **Should `geometric_factors` be complete where 2 is zero?** Modulo 2, it misses about one product in eight, and `is_product_of_vectors` then says no. The alternatives are another search, or to rule out such scalars.
+- **Is a screw that passes as a blade still a screw?** `x^y + 1e12 z^w` stays a blade, and a blade's exponential is to have only grades zero and two. But the ticket's own screw, `π/4 x^y + 1e12 z^w`, has a term of grade four. I let accuracy win: a blade's exponential keeps its higher grades if leaving them out would cost anything near the promised error.
+- **Should a strong boost's logarithm be refused as soon as it misses the promised error?** Rule 9 was given with no exception, but the new calls are also to lose accuracy before they refuse, and to find every conformal logarithm. For some strong boosts, just rounding the true logarithm passes that error. I return it, so rule 9 has rule 6's exception.
 
 ## Rules that always hold
 1. Each axis squares to what I declared, and swapping two different axes changes the sign.
@@ -12,9 +10,12 @@
 3. The outer product of dependent vectors is zero.
 4. With exact scalars, an inverse that I'm given multiplies back to one, from either side.
 5. The factors that I'm given are vectors, and rebuild my value: exactly with exact scalars, and within the promised error with floats.
-6. A reflection or a rotation never changes a length, an angle or a grade.
+6. A reflection or a rotation never changes a length, an angle or a grade. With floats, a strong boost loses accuracy, and a stronger one is refused. Exponentials, logarithms and blends share that limit, which README.md gives in figures.
 7. An integer answer is never wrapped or rounded. If it can't be exact, I'm told.
-8. A float value that's a blade or a product of vectors but for rounding is accepted as one, whatever grade the rounding falls in.
+8. A float value that's accepted as a blade or a product of vectors without its specks is accepted with them, whatever their grades. A speck is a term that's within the promised error of zero, beside the largest term with no more null axes than it has. So `1e-17 + x^w` has no speck, and is no blade.
+9. The exponential of a logarithm that I'm given is a multiple of my rotation: exactly with exact scalars, and within the promised error with floats, but for the strong boosts of rule 6.
+10. A logarithm turns by at most half a turn in each of its planes.
+11. A blend acts as its first motion at 0 and its second at 1. It fails, whatever t is, where the logarithm between them does.
 
 ## Other rules
 - "A pure product of vectors" means both kinds: the outer one (a blade) and the geometric one. The package tests for each and factors each.
@@ -32,5 +33,6 @@
 - With floats, an inverse and the product of geometric factors usually leave out terms that are within the last few bits of the numbers that made them, so they're as sparse as exact ones.
 - With floats, a chain made by `then` stays a versor, however long it is. Rounding still adds up in its angles and distances.
 - A float versor may be refused if its lengths on two null axes overflow when they're multiplied.
-- With floats, `geometric_factors` may miss the factors of a product that has no inverse and is millions long on two or more null axes. It misses a few in a million of those, which falls short of rule 8, and no mend is known.
-- With scalars in which 2 or 3 is zero, `geometric_factors` may miss factors that exist.
+- With floats, `geometric_factors` may miss the factors of a product that has no inverse and is millions long on two or more null axes. It misses a few in a million of those, and no mend is known.
+- A long translation can hide a fault within a value's own grade, so `x^y + 1e12 z^w` is a blade, as the meeting of two parallel float planes has to be. In the same way, `1 + 1e12 v^w`, with both axes null, gets the geometric factors of `1e12 v^w`.
+- Rounding that isn't a speck is refused. So with two null axes and coordinates of 1e12 on them, most products `m v m` of vectors are no blade.
