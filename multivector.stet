@@ -6,7 +6,7 @@
 pub module
 
 part algebra, products, grades, duals, division, noise, inverse, versor
-part outer_factors, geometric_factors
+part outer_factors, geometric_factors, exponential
 
 import ./core/basis { Blade, Metric, Product }
 import ./core/dense { Dense, Motion }

@@ -1,0 +1,56 @@
+// The exponential, which turns a velocity into the motion that it makes in one unit of time.
+
+part of multivector
+
+// Why there's no exponential, logarithm or blend.
+pub type MotionError = not_grade_two | not_finite | not_exact
+
+MotionError is Shown {
+  fn text(self) -> LogLine {
+    match self {
+      :not_grade_two => "only a value of grade two has an exponential"
+      :not_finite => "an infinity or a NaN was given, or would result"
+      :not_exact => "the answer's series doesn't end, so it can't be exact"
+    }
+  }
+}
+
+// Returns 1 + B + B B / 2! + B B B / 3! and so on, for a value B of grade two. The exponential of
+// `-angle / 2 x^y` turns from x toward y by that angle.
+pub fn Multivector.exponential(self) -> Multivector<S> fails MotionError | NotWhole | S.Failure {
+  if not @is_finite() { fail :not_finite }
+  if @without_specks().grades().any(grade => grade != 2) { fail :not_grade_two }
+  (multiple, divisor) = @grade(2).exact_exponential()
+  multiple.divided_by(divisor) else fail NotWhole {}
+}
+
+// Returns a multiple of the exponential and what to divide it by, so integers need no fractions.
+fn Multivector.exact_exponential(self) -> (Multivector<S>, S) fails MotionError | S.Failure {
+  var sum = @algebra.one(), count = S.zero(), factorial = S.one()
+  for power in @powers() {
+    count = count.plus(S.one())
+    factorial = factorial.times(count)
+    sum = sum.scaled(count).plus(power)
+  }
+
+  // A user's scalars may wrap around or overflow.
+  if factorial == S.zero() { fail :not_exact }
+  if not sum.is_finite() { fail :not_finite }
+  (sum, factorial)
+}
+
+// Returns this value, its square and so on, up to the last that isn't zero. If they end, none of
+// them has a scalar part, so most that don't end are known by their square.
+fn Multivector.powers(self) -> List<Multivector<S>> fails MotionError | S.Failure {
+  // With n axes, no motion's series ends later than this.
+  most = @algebra.dimension() * @algebra.dimension()
+  var powers = List<Multivector<S>>(), power = self
+  while not power.is_zero() {
+    if power.scalar_part() != S.zero() or powers.size == most { fail :not_exact }
+    next = power.times(self)
+    powers.push(power)
+    power = next
+  }
+
+  powers
+}
