@@ -1,7 +1,7 @@
 # Notes
 
 ## Open questions
-- **Is a screw that passes as a blade still a screw?** `x^y + 1e12 z^w` stays a blade, and a blade's exponential is to have only grades zero and two. But the ticket's own screw, `π/4 x^y + 1e12 z^w`, has a term of grade four. I let accuracy win: a blade's exponential keeps its higher grades if leaving them out would cost anything near the promised error.
+- **Is a screw that passes as a blade still a screw?** `x^y + 1e12 z^w` stays a blade, and a blade's exponential is to have only grades zero and two. But the ticket's own screw, `π/4 x^y + 1e12 z^w`, has a term of grade four. I let accuracy win: a blade's exponential keeps its higher grades if leaving them out would cost anything near the promised error. Past ten revolutions, where no accuracy is promised, a second motion that's a speck beside the angle counts as rounding.
 - **Should a strong boost's logarithm be refused as soon as it misses the promised error?** Rule 9 was given with no exception, but the new calls are also to lose accuracy before they refuse, and to find every conformal logarithm. For some strong boosts, just rounding the true logarithm passes that error. I return it, so rule 9 has rule 6's exception.
 
 ## Rules that always hold
@@ -36,3 +36,5 @@
 - With floats, `geometric_factors` may miss the factors of a product that has no inverse and is millions long on two or more null axes. It misses a few in a million of those, and no mend is known.
 - A long translation can hide a fault within a value's own grade, so `x^y + 1e12 z^w` is a blade, as the meeting of two parallel float planes has to be. In the same way, `1 + 1e12 v^w`, with both axes null, gets the geometric factors of `1e12 v^w`.
 - Rounding that isn't a speck is refused. So with two null axes and coordinates of 1e12 on them, most products `m v m` of vectors are no blade.
+- Where every axis squares to zero, an exponential can be applied, chained and inverted, but has no factors, since `1 + a^b` is no product of such vectors.
+- A float exponential drops the specks of a value that uses more than six axes, unless they'd be more than specks of the answer.

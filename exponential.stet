@@ -16,10 +16,13 @@ MotionError is Shown {
 }
 
 // Returns 1 + B + B B / 2! + B B B / 3! and so on, for a value B of grade two. The exponential of
-// `-angle / 2 x^y` turns from x toward y by that angle.
-pub fn Multivector.exponential(self) -> Multivector<S> fails MotionError | NotWhole | S.Failure {
+// `-angle / 2 x^y` turns from x toward y by that angle. With floats, a boost that's too strong to
+// apply fails with `:not_invertible`.
+pub fn Multivector.exponential(self) -> Multivector<S>
+    fails MotionError | VersorError | NotWhole | S.Failure {
   if not @is_finite() { fail :not_finite }
   if @without_specks().grades().any(grade => grade != 2) { fail :not_grade_two }
+  if S.is_float { return @grade(2).float_exponential() }
   (multiple, divisor) = @grade(2).exact_exponential()
   multiple.divided_by(divisor) else fail NotWhole {}
 }

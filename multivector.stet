@@ -6,11 +6,12 @@
 pub module
 
 part algebra, products, grades, duals, division, noise, inverse, versor
-part outer_factors, geometric_factors, exponential
+part outer_factors, geometric_factors, exponential, float_exponential
 
 import ./core/basis { Blade, Metric, Product }
 import ./core/dense { Dense, Motion }
 import ./core/divisors { Factor, divides }
+import ./core/precise { Precise }
 import ./core/terms { Term }
 import ./scalar { Scalar }
 

@@ -55,6 +55,12 @@ pub trait Scalar: Owned + Copy + Equal + Shown {
   // Only this package's proofs about integers use these two, so other types leave them out.
   const is_integer: Bool = false
   spec as_int(self) -> Int { 0 }
+
+  // Only F64 and F32 give these three, for their exponentials and logarithms. The functions take no
+  // `self`, so they can't clash with a method that a user's type already has.
+  const is_float: Bool = false
+  float_to_f64(_value: Self) -> F64 uses nothing { panic("it isn't a float") }
+  float_from_f64(_value: F64) -> Self uses nothing { panic("it isn't a float") }
 }
 
 pub fn Scalar.negated(self) -> Self fails Self.Failure { Self.zero().minus(self) }
@@ -124,6 +130,10 @@ const f64_tolerance = 1e-10
 const f32_tolerance: F32 = 1e-4
 
 F64 is Scalar {
+  is_float = true
+  fn float_to_f64(value: F64) -> F64 { value }
+  fn float_from_f64(value: F64) -> F64 { value }
+
   fn zero() -> F64 { 0.0 }
   fn one() -> F64 { 1.0 }
   fn plus(self, other: F64) -> F64 { self + other }
@@ -138,6 +148,10 @@ F64 is Scalar {
 }
 
 F32 is Scalar {
+  is_float = true
+  fn float_to_f64(value: F32) -> F64 { F64(value) }
+  fn float_from_f64(value: F64) -> F32 { F32(value) }
+
   fn zero() -> F32 { 0.0 }
   fn one() -> F32 { 1.0 }
   fn plus(self, other: F32) -> F32 { self + other }

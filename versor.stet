@@ -178,15 +178,21 @@ fn Multivector.reduced_as_versor(self) -> Multivector<S> fails S.Failure {
   if scaled.is_finite() { scaled } else { @reduced() }
 }
 
-// Puts a rounded product of versors back in the form of one. In any signature, a versor whose
-// scalar part is one is 1 + B + B^B / 2! + B^B^B / 3! and so on, where B is its part of grade two.
-// So this makes the largest term the scalar, and works out the higher parts afresh.
+// Puts a rounded product of versors back in the form of one.
 fn Multivector.without_drift(take self) -> Multivector<S> fails S.Failure {
   claim if succeeds and S.is_integer { identical(result, self) }
 
   if S.is_exact or S.is_integer { return self }
   pivot = @up_to_null_axes(0).largest_term().blade
   if @terms.all(term => basis.grade(term.blade ^ pivot) <= 2) { return self }
+  @rebuilt_around(pivot)
+}
+
+// In any signature, a versor whose scalar part is one is 1 + B + B^B / 2! + B^B^B / 3! and so on,
+// where B is its part of grade two. So this makes the term `pivot` the scalar, and works out the
+// higher parts afresh. That term ends up with a coefficient of one.
+fn Multivector.rebuilt_around(take self, pivot: Blade) -> Multivector<S> fails S.Failure {
+  proved require basis.is_within(pivot, @algebra.whole())
 
   axes = @algebra.unit(pivot)
   area = @area_beside(axes) else return self

@@ -1,7 +1,12 @@
 // What the tests of exponentials, logarithms and blends share.
 
-import multivector { Algebra, Multivector }
+import multivector { Algebra, Multivector, Square }
+import random
 import multivector/scalar { Scalar }
+import ./samples
+
+pub const promised_error = 1e-10
+pub const promised_f32_error = 1e-4
 
 pub fn rigid<S: Scalar>() -> Algebra<S> {
   Algebra<S>.new([("x", :one), ("y", :one), ("z", :one), ("w", :zero)])
@@ -27,4 +32,99 @@ pub fn series<S: Scalar>(area: Multivector<S>, length: Int) -> Multivector<S> {
   }
 
   total
+}
+
+pub fn largest(value: Multivector<F64>) -> F64 {
+  value.components().map(part => part.coefficient.abs()).max() else 0.0
+}
+
+// The worst difference in a term, beside the largest expected term that has no more null axes.
+pub fn error(found: Multivector<F64>, expected: Multivector<F64>) -> F64 {
+  space = expected.algebra
+  sizes = expected.components().map(part => (null_count(space, part.axes), part.coefficient.abs()))
+  errors = found.minus(expected).components().map(part => {
+    count = null_count(space, part.axes)
+    scale = sizes.filter(size => size.0 <= count).map(size => size.1).max() else 0.0
+    if part.coefficient.is_finite() { part.coefficient.abs() / scale } else { F64.infinity() }
+  })
+
+  errors.max() else 0.0
+}
+
+fn null_count(space: Algebra<F64>, axes: [Text]) -> Int {
+  space.axes().count(axis => axis.square == :zero and axes.has(axis.name))
+}
+
+// Whether a value has these terms, to seven places.
+pub fn rounds_to(value: Multivector<F64>, terms: [(F64, Str)]) -> Bool {
+  samples.is_close(value, sum(value.algebra, terms), 5e-8)
+}
+
+pub fn to_f32(value: Multivector<F64>) -> Multivector<F32> { converted(value, n => F32(n)) }
+pub fn to_f64(value: Multivector<F32>) -> Multivector<F64> { converted(value, n => F64(n)) }
+
+fn converted<S: Scalar, T: Scalar>(value: Multivector<S>, convert: fn(S) -> T) -> Multivector<T> {
+  space = Algebra<T>.new(value.algebra.axes().map(axis => (axis.name[..], axis.square)))
+  var total = space.zero()
+  for part in value.components() {
+    total = total.plus(space.term(convert(part.coefficient), part.axes.map(name => name[..])))
+  }
+
+  total
+}
+
+// Two to six axes that all square alike, but for at most one.
+pub fn draw_usual_space(edit rng: random.Rng) -> Algebra<F64> {
+  var squares = List.filled(min(2 + rng.below(7), 6), Square.all[rng.below(2)])
+  squares[rng.below(squares.size)] = Square.all[rng.below(3)]
+  samples.with_squares<F64>(squares)
+}
+
+// A motion whose exponential and logarithm are known, since it's made of separate planes.
+pub data Known { area: Multivector<F64>, rotation: Multivector<F64> }
+
+// Pairs the axes off. Each pair turns by a drawn half angle, boosts, or translates by up to
+// `length`. A few mirrors then tilt and shift the planes.
+pub fn draw_known(
+  space: Algebra<F64>,
+  length: F64,
+  edit rng: random.Rng,
+  draw_angle: fn(edit random.Rng) -> F64,
+) -> Known {
+  var names = space.axes().map(axis => axis.name[..]), area = space.zero(), rotation = space.one()
+  rng.shuffle(edit names)
+  for pair in names.chunks(2) {
+    if pair.size < 2 { continue }
+    plane = space.term(1.0, pair)
+    (square, share) = (plane.scalar_product(plane), rng.float() * 2.0 - 1.0)
+    (amount, cosine, sine) = if square < 0.0 {
+      angle = draw_angle(edit rng).copysign(share)
+      (angle, angle.cos(), angle.sin())
+    } else if square > 0.0 {
+      (3.0 * share, (3.0 * share).cosh(), (3.0 * share).sinh())
+    } else {
+      (length * share, 1.0, length * share)
+    }
+
+    area = area.plus(plane.scaled(amount))
+    rotation = rotation.times(space.scalar(cosine).plus(plane.scaled(sine)))
+  }
+
+  for _ in 0..rng.below(4) {
+    mirror = draw_mirror(space, length, edit rng)
+    (area, rotation) = (mirror.apply(area), mirror.apply(rotation))
+  }
+
+  Known { area, rotation }
+}
+
+// A vector that's far from null, and up to `length` long on a null axis.
+pub fn draw_mirror(space: Algebra<F64>, length: F64, edit rng: random.Rng) -> Multivector<F64> {
+  loop {
+    mirror = space.vector(space.axes().map(axis => {
+      (rng.float() * 2.0 - 1.0) * if axis.square == :zero { length } else { 1.0 }
+    }))
+
+    if mirror.scalar_product(mirror).abs() > 0.7 { return mirror }
+  }
 }

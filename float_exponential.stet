@@ -1,0 +1,133 @@
+// The exponential of floats. A blade's is a cosine and a sine, and any other's is its series.
+
+part of multivector
+
+// The search for a logarithm takes this many axes. Beyond them, each speck on a new axis could
+// double the work, so specks are dropped.
+const few_axes = 6
+
+// Half of their angle, rounded up. Accuracy is promised this far.
+const ten_revolutions: F64 = 32.0
+
+fn Multivector.float_exponential(self) -> Multivector<S>
+    fails MotionError | VersorError | S.Failure {
+  // The square of so small a value would be lost in rounding.
+  if @is_negligible(S.one()) { return @algebra.one().plus(self) }
+
+  precise = if @moves_in_one_plane() {
+    exponential_of_blade(@widened())
+  } else {
+    exponential_by_squaring(@without_scattered_specks().widened())
+  }
+
+  rotation = @algebra.narrowed(precise)
+  if not rotation.is_finite() { fail :not_finite }
+
+  // This refuses a boost that's too strong to apply.
+  _ = Versor.from_reduced(rotation.reduced_as_versor())
+  rotation
+}
+
+// Whether this is a blade, and hides no second motion that would show in its exponential. A long
+// translation or a large angle can hide one from `is_blade`, as in x^y + 1e12 z^w.
+fn Multivector.moves_in_one_plane(self) -> Bool fails S.Failure {
+  size = max(@largest_angle(), 1.0)
+  unit = @scaled(S.float_from_f64(1.0 / size))
+  square = unit.times_without_noise(unit)
+
+  // Past ten revolutions, the rounding in a blade would soon count as a second motion. Counting it
+  // at least four times leaves room for `Versor.new` to accept the answer.
+  is_past_ten = S.float_to_f64(square.scalar_part()) * size * size < -ten_revolutions.powi(2)
+  weight = if is_past_ten { 4.0 } else { max(size, 4.0) }
+  second = square.grade(4).scaled(S.float_from_f64(weight))
+  second.is_zero() or (@algebra.one().plus(unit).dwarfs(second) and @is_blade())
+}
+
+// A speck beside a large angle may be more than a speck of the answer, and then it's kept.
+fn Multivector.without_scattered_specks(self) -> Multivector<S> fails S.Failure {
+  if basis.grade(@used_axes()) <= few_axes { return self }
+  clean = @without_specks()
+  magnified = @minus(clean).scaled(S.float_from_f64(4.0 * @largest_angle()))
+  if @dwarfs(magnified) { clean } else { self }
+}
+
+fn exponential_of_blade(blade: Multivector<Precise>) -> Multivector<Precise> {
+  // Dividing first keeps the square from overflowing.
+  size = max(blade.up_to_null_axes(0).largest().high.abs(), 1.0)
+  unit = blade.divided_by(Precise(size)) else panic("the size is at least one")
+  square = unit.scalar_product(unit).high
+  length = square.abs().sqrt()
+  angle = size * length
+  (cosine, factor) = if square < 0.0 {
+    (angle.cos_full_range(), angle.sin_full_range() / length)
+  } else if square > 0.0 {
+    (angle.cosh(), angle.sinh() / length)
+  } else {
+    (1.0, size)
+  }
+
+  blade.algebra.scalar(Precise(cosine)).plus(unit.scaled(Precise(factor)))
+}
+
+// Halves the value until its series is short, and then squares the sum as often. Terms with a null
+// axis have no say in that, since a product can have each of those axes only once.
+fn exponential_by_squaring(area: Multivector<Precise>) -> Multivector<Precise> {
+  var small = area, halvings = 0
+  while small.up_to_null_axes(0).largest().high.abs() > 0.125 {
+    small = small.scaled(Precise(0.5))
+    halvings += 1
+  }
+
+  var sum = area.algebra.one().plus(small), term = small, count = 1.0
+  while not sum.dwarfs(term) and sum.is_finite() {
+    count += 1.0
+    term = term.times(small).divided_by(Precise(count)) else panic("the count isn't zero")
+    sum = sum.plus(term)
+  }
+
+  for _ in 0..halvings { sum = sum.times(sum) }
+  as_precise_versor(sum)
+}
+
+// Takes out what rounding has added to a versor, and keeps its size and sign.
+fn as_precise_versor(value: Multivector<Precise>) -> Multivector<Precise> {
+  pivot = value.up_to_null_axes(0).largest_term()
+  value.rebuilt_around(pivot.blade).scaled(pivot.coefficient)
+}
+
+// Whether each term of `other` would be a speck beside this value.
+fn Multivector.dwarfs(self, other: Multivector<S>) -> Bool {
+  most = other.terms.map(term => @null_axes_of(term)).max() else return true
+  scales = List.filled_by(most + 1, count => @up_to_null_axes(count).largest())
+  other.terms.all(term => term.coefficient.is_negligible(scales[@null_axes_of(term)]))
+}
+
+// The size of the largest coefficient that turns or boosts, and doesn't translate.
+fn Multivector.largest_angle(self) -> F64 { S.float_to_f64(@up_to_null_axes(0).largest()).abs() }
+
+fn Multivector.used_axes(self) -> Blade {
+  var used: Blade = 0
+  for term in @terms { used |= term.blade }
+  used
+}
+
+fn Multivector.widened(self) -> Multivector<Precise> {
+  algebra = Algebra<Precise> { declared: @algebra.declared, metric: @algebra.metric }
+  algebra.converted(self, amount => Precise(S.float_to_f64(amount)))
+}
+
+fn Algebra.narrowed(self, value: Multivector<Precise>) -> Multivector<S> {
+  @converted(value, amount => S.float_from_f64(amount.high))
+}
+
+fn Algebra.converted<S: Scalar, T: Scalar>(
+  self,
+  value: Multivector<T>,
+  convert: fn(T) -> S,
+) -> Multivector<S> {
+  require value.algebra.dimension() == @dimension()
+
+  converted =
+    value.terms.map(term => Term { blade: term.blade, coefficient: convert(term.coefficient) })
+  @of(terms.without_zeros(converted))
+}
