@@ -3,7 +3,7 @@
 part of multivector
 
 // Why there's no exponential, logarithm or blend.
-pub type MotionError = not_grade_two | not_finite | not_exact
+pub type MotionError = not_grade_two | not_finite | not_exact | reflection | no_logarithm
 
 MotionError is Shown {
   fn text(self) -> LogLine {
@@ -11,6 +11,8 @@ MotionError is Shown {
       :not_grade_two => "only a value of grade two has an exponential"
       :not_finite => "an infinity or a NaN was given, or would result"
       :not_exact => "the answer's series doesn't end, so it can't be exact"
+      :reflection => "the motion is a reflection, which no steady motion can reach"
+      :no_logarithm => "the rotation has no logarithm"
     }
   }
 }

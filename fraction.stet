@@ -65,4 +65,6 @@ pub Fraction is Scalar {
     )
     (quotient, Fraction.zero())
   }
+
+  fn is_known_negative(value: Fraction) -> Bool { value.numerator.negative }
 }

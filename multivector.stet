@@ -6,7 +6,8 @@
 pub module
 
 part algebra, products, grades, duals, division, noise, inverse, versor
-part outer_factors, geometric_factors, exponential, float_exponential
+part outer_factors, geometric_factors
+part exponential, float_exponential, logarithm
 
 import ./core/basis { Blade, Metric, Product }
 import ./core/dense { Dense, Motion }

@@ -56,8 +56,9 @@ pub trait Scalar: Owned + Copy + Equal + Shown {
   const is_integer: Bool = false
   spec as_int(self) -> Int { 0 }
 
-  // Only F64 and F32 give these three, for their exponentials and logarithms. The functions take no
-  // `self`, so they can't clash with a method that a user's type already has.
+  // Only this package's own scalars give these, for exponentials and logarithms. The functions take
+  // no `self`, so they can't clash with a method that a user's type already has.
+  is_known_negative(_value: Self) -> Bool uses nothing { false }
   const is_float: Bool = false
   float_to_f64(_value: Self) -> F64 uses nothing { panic("it isn't a float") }
   float_from_f64(_value: F64) -> Self uses nothing { panic("it isn't a float") }
@@ -95,6 +96,7 @@ Int is Scalar {
   }
 
   fn is_larger(self, other: Int) -> Bool { i128(self).abs() > i128(other).abs() }
+  fn is_known_negative(value: Int) -> Bool { value < 0 }
 }
 
 Integer is Scalar {
@@ -122,6 +124,7 @@ Integer is Scalar {
   }
 
   fn is_larger(self, other: Integer) -> Bool { @magnitude.compare(other.magnitude) > 0 }
+  fn is_known_negative(value: Integer) -> Bool { value.negative }
 }
 
 // The relative errors that count as rounding. Each leaves about a third of the type's digits for
@@ -141,6 +144,7 @@ F64 is Scalar {
   fn times(self, other: F64) -> F64 { self * other }
   fn divided_by(self, divisor: F64) -> (F64, F64) { (self / divisor, 0.0) }
   fn is_larger(self, other: F64) -> Bool { @abs() > other.abs() }
+  fn is_known_negative(value: F64) -> Bool { value < 0.0 }
 
   fn is_negligible(self, scale: F64) -> Bool {
     @is_finite() and @abs() <= f64_tolerance * scale.abs()
@@ -159,6 +163,7 @@ F32 is Scalar {
   fn times(self, other: F32) -> F32 { self * other }
   fn divided_by(self, divisor: F32) -> (F32, F32) { (self / divisor, 0.0) }
   fn is_larger(self, other: F32) -> Bool { @abs() > other.abs() }
+  fn is_known_negative(value: F32) -> Bool { value < 0.0 }
 
   fn is_negligible(self, scale: F32) -> Bool {
     @is_finite() and @abs() <= f32_tolerance * scale.abs()

@@ -1,10 +1,11 @@
+import big { Integer }
 import multivector { Algebra, Multivector, NotWhole, Square, Versor }
 import random
 import multivector/fraction { Fraction }
 import multivector/scalar { Overflow, Scalar }
 import ./modular { Mod5 }
 import ./motions { rigid, sum }
-import ./samples
+import ./samples { Coordinates, Signature }
 import ./wide_samples
 
 // A few terms of size one or two, in four to six axes. About half of these have a series that ends.
@@ -78,4 +79,62 @@ test "a user's scalars get the exponentials that end" (seed: u64) {
   } else {
     expect area.exponential() fails :not_exact
   }
+}
+
+test "a logarithm is exact if its rotation is a multiple of a series that ends" {
+  expect "{sum(rigid<Fraction>(), [(Fraction(2), ""), (Fraction(1), "x w")]).logarithm()}"
+    == "1/2 x^w"
+  expect rigid<Int>().scalar(-5).logarithm().is_zero()
+  null = samples.with_squares<Int>([:zero; 4])
+  expect "{sum(null, [(1, ""), (1, "a b"), (1, "c d"), (1, "a b c d")]).logarithm()}" == "a^b + c^d"
+}
+
+test "a whole logarithm is found, though its exponential isn't whole" {
+  area = area_with_a_cube<Int>()
+  square = area.times(area)
+  six_times =
+    area.algebra.one().plus(area).scaled(6).plus(square.scaled(3)).plus(square.times(area))
+  expect six_times.logarithm() == area
+}
+
+test "an exact logarithm that's refused says why" {
+  space = rigid<Int>()
+  expect sum(rigid<Fraction>(), [(Fraction(1), ""), (Fraction(-1), "x y")])
+    .logarithm() fails :not_exact
+  expect space.term(1, ["x", "y"]).logarithm() fails :not_exact
+  expect sum(space, [(2, ""), (1, "x w")]).logarithm() fails NotWhole {}
+  expect space.axis("x").logarithm() fails :reflection
+  expect sum(space, [(1, ""), (1, "x")]).logarithm() fails :not_a_versor
+  expect space.term(1, ["x", "w"]).logarithm() fails :not_invertible
+
+  boost: List<Square> = [:one, :minus_one]
+  expect samples.with_squares<Int>(boost).pseudoscalar().logarithm() fails :no_logarithm
+  expect samples.with_squares<Integer>(boost).pseudoscalar().logarithm() fails :no_logarithm
+  expect samples.with_squares<Fraction>(boost).pseudoscalar().logarithm() fails :no_logarithm
+
+  // This can be applied, and moves nothing, but it's no multiple of one.
+  null = samples.with_squares<Int>([:zero; 6])
+  expect null.one().plus(null.pseudoscalar()).logarithm() fails :no_logarithm
+}
+
+test "the logarithm of any multiple of an exact exponential gives it back" (seed: u64) {
+  area = draw_area<Fraction>(seed)
+  rotation = area.exponential() catch :not_exact { return }
+  expect rotation.scaled(Fraction(each(1, -7), 3)).logarithm() == area
+}
+
+test "a user's scalars get the logarithms of their exponentials" (seed: u64) {
+  area = draw_area<Mod5>(seed)
+  rotation = area.exponential() catch :not_exact { return }
+  expect rotation.scaled(Mod5 { residue: 2 }).logarithm() == area
+}
+
+test "an exact logarithm of any product leads back to it" (
+  signature: Signature,
+  rows: List<Coordinates>,
+) {
+  space = samples.algebra<Fraction>(signature)
+  product = samples.geometric_product(space, samples.vectors(space, rows))
+  area = product.logarithm() catch _ { return }
+  expect area.exponential().scaled(product.scalar_part()) == product
 }

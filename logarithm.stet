@@ -1,0 +1,45 @@
+// The logarithm, which finds the velocity that makes a rotation in one unit of time.
+
+part of multivector
+
+// The logarithm of the rotation that this value applies. See `Versor.logarithm`.
+pub fn Multivector.logarithm(self) -> Multivector<S>
+    fails MotionError | VersorError | NotWhole | S.Failure {
+  Versor.new(self).logarithm()
+}
+
+// Returns a value of grade two, or zero, whose exponential is a multiple of this rotation. It takes
+// the shortest way, turning by at most half a turn in each plane.
+pub fn Versor.logarithm(self) -> Multivector<S>
+    fails MotionError | VersorError | NotWhole | S.Failure {
+  if @is_reflection() { fail :reflection }
+  if not @value.is_finite() { fail :not_finite }
+
+  // An exponential's squared norm is one, so a multiple's is positive.
+  if S.is_known_negative(@squared_norm) { fail :no_logarithm }
+  @value.exact_logarithm()
+}
+
+fn Multivector.exact_logarithm(self) -> Multivector<S> fails MotionError | NotWhole | S.Failure {
+  area = @logarithm_by_series()
+  (multiple, divisor) = area.exact_exponential()
+  if not multiple.scaled(@scalar_part()).is_close_to(@scaled(divisor)) { fail :no_logarithm }
+  area
+}
+
+// For a multiple of 1 + N, this is the part of grade two in N - N N / 2 + N N N / 3 and so on. It
+// divides only at the end, so integers need no fractions on the way.
+fn Multivector.logarithm_by_series(self) -> Multivector<S>
+    fails MotionError | NotWhole | S.Failure {
+  var sum = @algebra.zero(), divisor = S.one(), count = S.zero(), weight = S.one()
+  for power in @without_scalar().powers() {
+    count = count.plus(S.one())
+    growth = count.times(@scalar_part())
+    sum = sum.scaled(growth).plus(power.grade(2).scaled(weight))
+    divisor = divisor.times(growth)
+    weight = weight.times(count).negated()
+  }
+
+  if divisor == S.zero() { fail :not_exact }
+  sum.divided_by(divisor) else fail NotWhole {}
+}
