@@ -38,3 +38,4 @@
 - Rounding that isn't a speck is refused. So with two null axes and coordinates of 1e12 on them, most products `m v m` of vectors are no blade.
 - Where every axis squares to zero, an exponential can be applied, chained and inverted, but has no factors, since `1 + a^b` is no product of such vectors.
 - A float exponential drops the specks of a value that uses more than six axes, unless they'd be more than specks of the answer.
+- A float logarithm keeps a rotation's specks if it can, so a very small turn is read back. Otherwise it drops them all, and their axes don't count toward its limit.

@@ -3,7 +3,13 @@
 part of multivector
 
 // Why there's no exponential, logarithm or blend.
-pub type MotionError = not_grade_two | not_finite | not_exact | reflection | no_logarithm
+pub type MotionError =
+  | not_grade_two
+  | not_finite
+  | not_exact
+  | reflection
+  | no_logarithm
+  | logarithm_not_found
 
 MotionError is Shown {
   fn text(self) -> LogLine {
@@ -13,6 +19,8 @@ MotionError is Shown {
       :not_exact => "the answer's series doesn't end, so it can't be exact"
       :reflection => "the motion is a reflection, which no steady motion can reach"
       :no_logarithm => "the rotation has no logarithm"
+      :logarithm_not_found =>
+        "the rotation may have a logarithm, but its axes are beyond the search"
     }
   }
 }

@@ -6,7 +6,7 @@ part of multivector
 // double the work, so specks are dropped.
 const few_axes = 6
 
-// Half of their angle, rounded up. Accuracy is promised this far.
+// Half of their angle, rounded up.
 const ten_revolutions: F64 = 32.0
 
 fn Multivector.float_exponential(self) -> Multivector<S>
@@ -14,13 +14,7 @@ fn Multivector.float_exponential(self) -> Multivector<S>
   // The square of so small a value would be lost in rounding.
   if @is_negligible(S.one()) { return @algebra.one().plus(self) }
 
-  precise = if @moves_in_one_plane() {
-    exponential_of_blade(@widened())
-  } else {
-    exponential_by_squaring(@without_scattered_specks().widened())
-  }
-
-  rotation = @algebra.narrowed(precise)
+  rotation = @algebra.narrowed(@precise_exponential())
   if not rotation.is_finite() { fail :not_finite }
 
   // This refuses a boost that's too strong to apply.
@@ -28,26 +22,42 @@ fn Multivector.float_exponential(self) -> Multivector<S>
   rotation
 }
 
+fn Multivector.precise_exponential(self) -> Multivector<Precise> fails S.Failure {
+  if not @moves_in_one_plane() {
+    return exponential_by_squaring(@without_scattered_specks().widened())
+  }
+
+  // From four axes up, a float blade is only nearly one, and a boost would magnify the difference.
+  // So the series is better, as long as it's quick and its higher grades are only specks.
+  if 4 <= basis.grade(@used_axes()) <= few_axes and not @is_past_ten_revolutions() {
+    exponential_by_squaring(@widened()).select(grade => grade <= 2)
+  } else {
+    exponential_of_blade(@widened())
+  }
+}
+
 // Whether this is a blade, and hides no second motion that would show in its exponential. A long
 // translation or a large angle can hide one from `is_blade`, as in x^y + 1e12 z^w.
 fn Multivector.moves_in_one_plane(self) -> Bool fails S.Failure {
   size = max(@largest_angle(), 1.0)
   unit = @scaled(S.float_from_f64(1.0 / size))
-  square = unit.times_without_noise(unit)
 
-  // Past ten revolutions, the rounding in a blade would soon count as a second motion. Counting it
-  // at least four times leaves room for `Versor.new` to accept the answer.
-  is_past_ten = S.float_to_f64(square.scalar_part()) * size * size < -ten_revolutions.powi(2)
-  weight = if is_past_ten { 4.0 } else { max(size, 4.0) }
-  second = square.grade(4).scaled(S.float_from_f64(weight))
+  // The four leaves room for `Versor.new` to accept the answer.
+  weight = 4.0 * if @is_past_ten_revolutions() { 1.0 } else { size }
+  second = unit.times_without_noise(unit).grade(4).scaled(S.float_from_f64(weight))
   second.is_zero() or (@algebra.one().plus(unit).dwarfs(second) and @is_blade())
+}
+
+// No accuracy is promised there, and a blade's rounding would soon count as a second motion.
+fn Multivector.is_past_ten_revolutions(self) -> Bool fails S.Failure {
+  S.float_to_f64(@scalar_product(self)) < -ten_revolutions * ten_revolutions
 }
 
 // A speck beside a large angle may be more than a speck of the answer, and then it's kept.
 fn Multivector.without_scattered_specks(self) -> Multivector<S> fails S.Failure {
   if basis.grade(@used_axes()) <= few_axes { return self }
   clean = @without_specks()
-  magnified = @minus(clean).scaled(S.float_from_f64(4.0 * @largest_angle()))
+  magnified = @minus(clean).scaled(S.float_from_f64(@largest_angle()))
   if @dwarfs(magnified) { clean } else { self }
 }
 

@@ -131,6 +131,14 @@ test "a blade's specks bring no higher grade, however many times it turns" {
   expect sum(space, [(3e5, "a b"), (2.0, "c d")]).exponential().grades() == [0, 2]
 }
 
+test "a distant axis doesn't magnify what a blade leaves out" {
+  space = samples.with_squares<F64>([:one, :one, :one, :minus_one])
+  boost = space.term(2.5, ["a", "d"]).exponential()
+  area = sum(space, [(1.0, "a b"), (1e-11, "c d")])
+  expect error(boost.apply(area).exponential(), boost.apply(motions.series(area, 30)))
+    <= promised_error
+}
+
 test "specks on the rest of 64 axes add no work" {
   space = wide_samples.algebra<F64>([:one; 64])
   area = sum(space, [(1.0, "e0 e1"), (2.0, "e2 e3")])

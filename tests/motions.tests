@@ -51,6 +51,16 @@ pub fn error(found: Multivector<F64>, expected: Multivector<F64>) -> F64 {
   errors.max() else 0.0
 }
 
+// The error once `found` is scaled to match the largest expected term that has no null axis.
+pub fn error_of_multiple(found: Multivector<F64>, expected: Multivector<F64>) -> F64 {
+  parts = expected.components().filter(part => null_count(expected.algebra, part.axes) == 0)
+  pivot = parts.max_by(part => part.coefficient.abs()) else panic("a motion has such a term")
+  error(
+    found.scaled(pivot.coefficient / found.coefficient(pivot.axes.map(name => name[..]))),
+    expected,
+  )
+}
+
 fn null_count(space: Algebra<F64>, axes: [Text]) -> Int {
   space.axes().count(axis => axis.square == :zero and axes.has(axis.name))
 }
