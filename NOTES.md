@@ -39,3 +39,4 @@
 - Where every axis squares to zero, an exponential can be applied, chained and inverted, but has no factors, since `1 + a^b` is no product of such vectors.
 - A float exponential drops the specks of a value that uses more than six axes, unless they'd be more than specks of the answer.
 - A float logarithm keeps a rotation's specks if it can, so a very small turn is read back. Otherwise it drops them all, and their axes don't count toward its limit.
+- With integers, a blend needs a whole logarithm, but not a whole exponential, since any multiple of a motion will do.

@@ -18,10 +18,22 @@ fn Versor.float_logarithm(self) -> Multivector<S> fails MotionError | VersorErro
   for reading in @value.readings(parity) {
     area = @value.algebra.narrowed(reading.propose_logarithm() else continue)
     if not area.is_finite() { fail :not_finite }
-    if @is_near_a_multiple_of(area.float_exponential()) { return area }
+    back = area.float_exponential()
+    if @is_near_a_multiple_of(back) or @completed().is_near_a_multiple_of(back) { return area }
   }
 
   fail :logarithm_not_found
+}
+
+// If long translations cancel in a chain, only their rounding is left, and a term that it calls for
+// may come out as zero. `then` takes the chain to have no higher parts, so this supplies them.
+fn Versor.completed(self) -> Versor<S> fails VersorError | S.Failure {
+  pivot = @value.up_to_null_axes(0).largest_term().blade
+  if @value.has_parts_beyond(pivot) {
+    self
+  } else {
+    Versor.from_reduced(@value.rebuilt_around(pivot))
+  }
 }
 
 // This allows the promised error, or else what a strong boost makes of the last few bits.

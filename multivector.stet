@@ -7,7 +7,7 @@ pub module
 
 part algebra, products, grades, duals, division, noise, inverse, versor
 part outer_factors, geometric_factors
-part exponential, float_exponential, logarithm, float_logarithm
+part exponential, float_exponential, logarithm, float_logarithm, blend
 
 import ./core/basis { Blade, Metric, Product }
 import ./core/dense { Dense, Motion }

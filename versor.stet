@@ -184,8 +184,12 @@ fn Multivector.without_drift(take self) -> Multivector<S> fails S.Failure {
 
   if S.is_exact or S.is_integer { return self }
   pivot = @up_to_null_axes(0).largest_term().blade
-  if @terms.all(term => basis.grade(term.blade ^ pivot) <= 2) { return self }
-  @rebuilt_around(pivot)
+  if @has_parts_beyond(pivot) { @rebuilt_around(pivot) } else { self }
+}
+
+// Whether it would have a grade above two if the term `pivot` were made the scalar.
+fn Multivector.has_parts_beyond(self, pivot: Blade) -> Bool {
+  @terms.any(term => basis.grade(term.blade ^ pivot) > 2)
 }
 
 // In any signature, a versor whose scalar part is one is 1 + B + B^B / 2! + B^B^B / 3! and so on,
