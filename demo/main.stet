@@ -1,14 +1,13 @@
-// A tour of the package: a rotation, an intersection, an inverse and two kinds of factors.
+// A tour of the package: a rotation, an intersection, an inverse, factors and an animation.
 
-import multivector { Algebra }
+import multivector { Algebra, Versor }
 import multivector/fraction { Fraction }
 
 fn rotate_in_space() {
   space = Algebra<F64>.euclidean(["x", "y", "z"])
 
   // This turns by 60 degrees, from x toward y.
-  half_angle = F64(60).to_radians() / 2.0
-  rotor = space.scalar(half_angle.cos()).minus(space.term(half_angle.sin(), ["x", "y"]))
+  rotor = space.term(-F64(60).to_radians() / 2.0, ["x", "y"]).exponential()
   moved = rotor.apply(space.vector([2.0, 0.0, 1.0]))
   coordinates = ["x", "y", "z"].map(name => moved.coefficient([name]).to_fixed(3))
   Console.print("(2, 0, 1) turns to ({coordinates.join(", ")})")
@@ -52,9 +51,30 @@ fn factor() {
   }
 }
 
+fn animate() {
+  space = Algebra<F64>.new([("x", :one), ("y", :one), ("z", :one), ("w", :zero)])
+
+  // A body starts 1 along x. It ends a quarter turn around the z axis and 8 higher, which is a
+  // screw.
+  start = Versor.new(space.term(1.0 / 2.0, ["x", "w"]).exponential())
+  turn = Versor.new(space.term(-F64(90).to_radians() / 2.0, ["x", "y"]).exponential())
+  lift = Versor.new(space.term(8.0 / 2.0, ["z", "w"]).exponential())
+  end = start.then(turn).then(lift)
+
+  corner = space.vector([1.0, 1.0, 1.0, 1.0]).undual()
+  for frame in 0..=4 {
+    pose = start.blend(end, F64(frame) / 4.0)
+    degrees = (2.0 * pose.logarithm().coefficient(["y", "x"])).to_degrees()
+    place = pose.apply(corner).dual()
+    coordinates = ["x", "y", "z"].map(name => place.coefficient([name]).to_fixed(3)).join(", ")
+    Console.print("frame {frame}: turned {degrees.to_fixed(1)} degrees, corner at ({coordinates})")
+  }
+}
+
 fn main() {
   rotate_in_space()
   intersect_lines()
   invert_in_spacetime()
   factor()
+  animate()
 }

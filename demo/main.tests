@@ -12,5 +12,10 @@ test "the tour prints its answers" {
     t + x has no inverse
     -3 x^y - 6 x^z - 3 y^z is -3 times the outer product of [x - z, y + 2 z]
     1 - x^y is made of the mirrors [x + y, x]
+    frame 0: turned 0.0 degrees, corner at (2.000, 1.000, 1.000)
+    frame 1: turned 22.5 degrees, corner at (1.465, 1.689, 3.000)
+    frame 2: turned 45.0 degrees, corner at (0.707, 2.121, 5.000)
+    frame 3: turned 67.5 degrees, corner at (-0.159, 2.230, 7.000)
+    frame 4: turned 90.0 degrees, corner at (-1.000, 2.000, 9.000)
     """
 }
