@@ -7,6 +7,11 @@ part of multivector
 // from one to the other has no logarithm.
 pub fn Versor.blend(self, other: Versor<S>, t: S) -> Versor<S>
     fails MotionError | VersorError | NotWhole | S.Failure {
+  claim if succeeds and S.is_integer and not S.is_float and @is_sound() { result.is_sound() }
+  claim if succeeds {
+    @inverse().then(other) returns between and between.logarithm() returns _
+  }
+
   velocity = @inverse().then(other).logarithm()
   if not @value.algebra.scalar(t).is_finite() { fail :not_finite }
   step = Versor.from_exponential(velocity.scaled(t))
@@ -21,6 +26,8 @@ pub fn Versor.blend(self, other: Versor<S>, t: S) -> Versor<S>
 // Any multiple of the exponential will do, so with integers it needn't be whole.
 fn Versor.from_exponential(area: Multivector<S>) -> Versor<S>
     fails MotionError | VersorError | NotWhole | S.Failure {
+  claim if succeeds and S.is_integer and not S.is_float { result.is_sound() }
+
   if S.is_float {
     return Versor.from_reduced(area.exponential().reduced_as_versor())
   }

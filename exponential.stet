@@ -30,8 +30,19 @@ MotionError is Shown {
 // apply fails with `:not_invertible`.
 pub fn Multivector.exponential(self) -> Multivector<S>
     fails MotionError | VersorError | NotWhole | S.Failure {
+  claim if succeeds and S.is_integer and not S.is_float {
+    @exact().has_grade(2)
+      and @grade(2).powers() returns powers
+      and @exact().series_ends_in(@metric(), powers.size, 1, result.exact())
+  }
+
   if not @is_finite() { fail :not_finite }
-  if @without_specks().grades().any(grade => grade != 2) { fail :not_grade_two }
+  clean = @without_specks()
+  if clean.terms.any(term => basis.grade(term.blade) != 2) { fail :not_grade_two }
+  prove if S.is_integer { @exact().matches(@exact().grade(2)) } by {
+    terms.totals_are_coefficients(clean.terms)
+  }
+
   if S.is_float { return @grade(2).float_exponential() }
   (multiple, divisor) = @grade(2).exact_exponential()
   multiple.divided_by(divisor) else fail NotWhole {}
@@ -39,8 +50,21 @@ pub fn Multivector.exponential(self) -> Multivector<S>
 
 // Returns a multiple of the exponential and what to divide it by, so integers need no fractions.
 fn Multivector.exact_exponential(self) -> (Multivector<S>, S) fails MotionError | S.Failure {
+  claim if succeeds and S.is_integer {
+    @powers() returns powers
+      and @exact().power(@metric(), powers.size + 1) == dense.scalar(0)
+      and result.0.exact() == @exact().series(@metric(), powers.size)
+      and result.1.as_int() == dense.factorial(powers.size)
+  }
+
   var sum = @algebra.one(), count = S.zero(), factorial = S.one()
-  for power in @powers() {
+  for at, power in @powers() {
+    invariant if S.is_integer {
+      count.as_int() == at
+        and factorial.as_int() == dense.factorial(at)
+        and sum.exact() == @exact().series(@metric(), at)
+    }
+
     count = count.plus(S.one())
     factorial = factorial.times(count)
     sum = sum.scaled(count).plus(power)
@@ -55,10 +79,19 @@ fn Multivector.exact_exponential(self) -> (Multivector<S>, S) fails MotionError 
 // Returns this value, its square and so on, up to the last that isn't zero. If they end, none of
 // them has a scalar part, so most that don't end are known by their square.
 fn Multivector.powers(self) -> List<Multivector<S>> fails MotionError | S.Failure {
+  claim if succeeds and S.is_integer {
+    @exact().power(@metric(), result.size + 1) == dense.scalar(0) and @has_powers(result)
+  }
+
   // With n axes, no motion's series ends later than this.
   most = @algebra.dimension() * @algebra.dimension()
   var powers = List<Multivector<S>>(), power = self
   while not power.is_zero() {
+    decreases most - powers.size
+    invariant if S.is_integer {
+      @has_powers(powers) and power.exact() == @exact().power(@metric(), powers.size + 1)
+    }
+
     if power.scalar_part() != S.zero() or powers.size == most { fail :not_exact }
     next = power.times(self)
     powers.push(power)
@@ -66,4 +99,8 @@ fn Multivector.powers(self) -> List<Multivector<S>> fails MotionError | S.Failur
   }
 
   powers
+}
+
+spec fn Multivector.has_powers(self, powers: [Multivector<S>]) -> Bool {
+  every at, power in powers { power.exact() == @exact().power(@metric(), at + 1) }
 }
