@@ -19,8 +19,7 @@ MotionError is Shown {
       :not_exact => "the answer's series doesn't end, so it can't be exact"
       :reflection => "the motion is a reflection, which no steady motion can reach"
       :no_logarithm => "the rotation has no logarithm"
-      :logarithm_not_found =>
-        "the rotation may have a logarithm, but its axes are beyond the search"
+      :logarithm_not_found => "the rotation may have a logarithm, but it's beyond the search"
     }
   }
 }

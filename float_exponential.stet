@@ -1,4 +1,4 @@
-// The exponential of floats. A blade's is a cosine and a sine, and any other's is its series.
+// The exponential of floats. It's the series, or for some blades just a cosine and a sine.
 
 part of multivector
 
@@ -95,7 +95,16 @@ fn exponential_by_squaring(area: Multivector<Precise>) -> Multivector<Precise> {
     sum = sum.plus(term)
   }
 
-  for _ in 0..halvings { sum = sum.times(sum) }
+  for squarings in 1..=halvings {
+    sum = sum.times(sum)
+
+    // Each squaring doubles the rounding, so an enormous angle needs its norm pulled back to one.
+    if squarings % 32 == 0 {
+      sum = as_precise_versor(sum)
+      sum = sum.scaled(Precise(3.0).minus(sum.scalar_product(sum.reversed())).times(Precise(0.5)))
+    }
+  }
+
   as_precise_versor(sum)
 }
 

@@ -27,13 +27,12 @@ fn Versor.float_logarithm(self) -> Multivector<S> fails MotionError | VersorErro
 
 // If long translations cancel in a chain, only their rounding is left, and a term that it calls for
 // may come out as zero. `then` takes the chain to have no higher parts, so this supplies them.
+// With two null axes, a missing term may be far more than rounding, so it stays missing.
 fn Versor.completed(self) -> Versor<S> fails VersorError | S.Failure {
   pivot = @value.up_to_null_axes(0).largest_term().blade
-  if @value.has_parts_beyond(pivot) {
-    self
-  } else {
-    Versor.from_reduced(@value.rebuilt_around(pivot))
-  }
+  null_axes = basis.grade(@value.used_axes() & @value.algebra.metric.null)
+  if null_axes > 1 or @value.has_parts_beyond(pivot) { return self }
+  Versor.from_reduced(@value.rebuilt_around(pivot))
 }
 
 // This allows the promised error, or else what a strong boost makes of the last few bits.

@@ -81,6 +81,19 @@ fn factors_the_whole_space() -> Bool {
     and found.vectors.size == 64
 }
 
+fn turns_a_full_area(edit rng: random.Rng) -> Bool {
+  space = mixed_algebra<F64>(8)
+  area = full_value(space, () => rng.float() - 0.5).grade(2)
+  is_close(area.exponential().times(area.negated().exponential()), space.one())
+}
+
+fn turns_a_wide_blade(edit rng: random.Rng) -> Bool {
+  space = mixed_algebra<F64>(64)
+  a = draw_vector(space, () => rng.float() - 0.5)
+  b = draw_vector(space, () => rng.float() - 0.5)
+  a.outer(b).exponential().grades() == [0, 2]
+}
+
 fn confirm<E>(job: Str, passes: fn() -> Bool fails E) fails E {
   start = Clock.monotonic()
   if not passes() { panic("{job} failed") }
@@ -95,4 +108,6 @@ fn main() {
   confirm("factoring a blade", () => factors_a_blade(edit rng))
   confirm("factoring a product", () => factors_a_product(edit rng))
   confirm("factoring the whole space", () => factors_the_whole_space())
+  confirm("turning by a full area", () => turns_a_full_area(edit rng))
+  confirm("turning by a wide blade", () => turns_a_wide_blade(edit rng))
 }

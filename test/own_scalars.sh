@@ -36,12 +36,14 @@ fn main() {
   (x, v) = (space.axis("x"), space.vector([modulo(2), modulo(1), modulo(3)]))
   turn = Versor.new(v.times(x))
   area = space.term(modulo(2), ["y", "x"])
+  shift = Versor.new(space.term(modulo(3), ["x", "w"]).exponential())
   holds = [
     turn.then(turn.inverse()).apply(v) == v,
     v.inverse() is some(inverse) and inverse.times(v) == space.one(),
     area.is_blade() and area.plus(space.one()).is_product_of_vectors(),
     area.dual().undual() == area and area.regressive(space.pseudoscalar()) == area,
     area.metric_dual().inner(x).even_part().conjugated().coefficient([]) == modulo(0),
+    turn.blend(turn.then(shift), modulo(2)).apply(v) == turn.then(shift).then(shift).apply(v),
   ]
   Console.print("{holds}")
 }
@@ -49,4 +51,4 @@ END
 
 stet add "$package" geometry/multivector
 stet release main.stet -o main
-test "$(./main)" = "[true, true, true, true, true]"
+test "$(./main)" = "[true, true, true, true, true, true]"
