@@ -1,7 +1,7 @@
 # Notes
 
 ## Open questions
-- **Is a screw that passes as a blade still a screw?** `x^y + 1e12 z^w` stays a blade, and a blade's exponential is to have only grades zero and two. But the ticket's own screw, `π/4 x^y + 1e12 z^w`, has a term of grade four. I let accuracy win: a blade's exponential keeps its higher grades if leaving them out would cost anything near the promised error. Past ten revolutions, where no accuracy is promised, a second motion that's a speck beside the angle counts as rounding.
+- **Is a screw that passes as a blade still a screw?** `x^y + 1e12 z^w` stays a blade, and a blade's exponential is to have only grades zero and two. But the ticket's own screw, `π/4 x^y + 1e12 z^w`, has a term of grade four. I let accuracy win: a blade's exponential keeps its higher grades if leaving them out would cost anything near the promised error. Past ten revolutions, where no accuracy is promised, a second motion that's a speck beside the angle counts as rounding. So does one in the last few bits of the product of two long translations on different null axes.
 - **Should a strong boost's logarithm be refused as soon as it misses the promised error?** Rule 9 was given with no exception, but the new calls are also to lose accuracy before they refuse, and to find every conformal logarithm. For some strong boosts, just rounding the true logarithm passes that error. I return it, so rule 9 has rule 6's exception.
 
 ## Rules that always hold
@@ -40,3 +40,5 @@
 - A float exponential drops the specks of a value that uses more than six axes, unless they'd be more than specks of the answer.
 - A float logarithm keeps a rotation's specks if it can, so a very small turn is read back. Otherwise it drops them all, and their axes don't count toward its limit.
 - With integers, a blend needs a whole logarithm, but not a whole exponential, since any multiple of a motion will do.
+- If long translations cancel in a float chain, what's left of them is rounding, and its logarithm leads back to it only to within that rounding.
+- A rotation whose squared norm is negative fails as having no logarithm, even with exact scalars.

@@ -22,7 +22,7 @@ fn main() {
 }
 ```
 
-demo/main.stet also rotates by an angle, intersects lines, and inverts with fractions.
+demo/main.stet also rotates by an angle, intersects lines, inverts with fractions, and animates a body between two rigid poses.
 
 ## The calls
 
@@ -38,6 +38,8 @@ demo/main.stet also rotates by an angle, intersects lines, and inverts with frac
 | Take duals, and intersect | `dual`, `undual`, `metric_dual`, `regressive` |
 | Invert | `inverse()`, which is none if there's none with scalars of that type |
 | Reflect or rotate | `value.apply(target)`. To repeat or chain it, use `Versor.new(value)`, which has `apply`, `then` and `inverse` |
+| Step by a velocity, or read one back | `area.exponential()`, and `logarithm()` on a value or a Versor |
+| Animate between two Versors | `first.blend(second, t)` |
 | Factor an outer product | `is_blade()`, `outer_factors()` |
 | Factor a geometric product | `is_product_of_vectors()`, `geometric_factors()` |
 | Multiply factors back | `factors.product(algebra)` |
@@ -53,10 +55,58 @@ A product takes time for each pair of terms, so the number of terms matters more
 | `Int` | Exact. A call fails with `Overflow` if any step doesn't fit. Inverses and geometric factors pass through numbers far larger than their input, so prefer `big.Integer` for those. |
 | `big.Integer` | Exact, at any size. With either integer, `apply` fails with `NotWhole` if the answer would need fractions. |
 | `Fraction`, from `geometry/multivector/fraction` | Exact, and can always divide. `Fraction(2, 3)` is two thirds. |
-| `F64`, `F32` | Rounded. Inverses, versors and factors put up with an error of 1e-10, or 1e-4 for F32, relative to the largest numbers involved. A strong boost makes `apply` lose more than that, as NOTES.md says. |
+| `F64`, `F32` | Rounded. Inverses, versors and factors put up with an error of 1e-10, or 1e-4 for F32, relative to the largest numbers involved. A strong boost loses more than that, as "Strong boosts" says below. |
 | Your own | Give it a line for the trait `Scalar`, from `geometry/multivector/scalar`, as tests/modular.tests does for the integers modulo five. If it never rounds, say `is_exact = true` there. Your first release then proves some of this package's claims again, which takes from ten seconds to a minute or so. Where 2 or 3 is zero, `geometric_factors` may miss factors that exist, and `is_product_of_vectors` then says no. Modulo 2, that's about one product in eight. |
 
 With floats, a product such as `m.times(v).times(m)` often has a *speck* of rounding in another grade. A speck is a term that's within the error above of zero, relative to the largest term that has no more axes squaring to zero than it has. A value with specks tests, factors, reflects and rotates as it would without them, to within that error, and a larger stray term is refused, but for the exceptions at the top of NOTES.md. So `1e-17 + x^y` is a blade, but the long translation `1 + 1e12 x^w` isn't. Exact scalars have no specks. Sums, products, `==` and printing keep every term. An inverse, and the `product` of geometric factors, drop what's only in the last few bits.
+
+## Smooth motions
+
+Here a rotation may also be a translation, a screw or a boost.
+
+- `area.exponential()` is 1 + B + B B / 2! and so on, for a value B of grade two, or zero, in any signature. That of `-angle / 2 x^y` turns from x toward y by that angle.
+- `rotation.logarithm()` is a B whose exponential is a multiple of the rotation. It turns by at most half a turn in each plane, so every multiple of a rotation has the same one, except that a half turn may go either way.
+- `first.blend(second, t)` is a Versor that acts as `first` at 0 and `second` at 1, and moves steadily between and beyond them. Both may be reflections. Whatever t is, it fails if `first.inverse().then(second).logarithm()` does.
+
+| Failure | Why |
+|-|-|
+| `:not_grade_two` | An exponential was given a term of another grade that isn't a speck. |
+| `:not_finite` | An infinity or a NaN was given, or would result. |
+| `:not_a_versor`, `:not_invertible` | The rotation, given or resulting, can't be applied. These are `Versor.new`'s failures, so a value with a NaN is no versor, and too strong a boost isn't invertible. |
+| `:reflection` | A logarithm was given a reflection, or a blend just one. |
+| `:no_logarithm` | The rotation has none, as with `u^v` where u squares to one and v to minus one. |
+| `:logarithm_not_found` | A float rotation may have one, but it's beyond the limit below. |
+| `:not_exact` | The scalars aren't floats, and the series doesn't end. |
+| `NotWhole` | Integers would need fractions. |
+
+**Floats** of both sizes keep the promised error for up to ten revolutions and for long translations, and keep very small turns. A blade's exponential has only grades zero and two. The exception is a value that's a blade only because a long translation or a large angle hides a second motion, such as the screw `x^y + 1e12 z^w`.
+
+**The limit on float logarithms.** One that exists is found if the rotation uses at most six axes, apart from specks, and all but at most one of them square to one, or to minus one. It doesn't matter what other axes the algebra has. It's also looked for, and usually found, in two more cases:
+- The rotation has only grades zero and two, in any number of axes.
+- It uses at most six axes, any number of them null, and has fewer than two that square to one or fewer than two that square to minus one. Translations of over 10,000 on two null axes may be refused.
+
+Any other fails with `:logarithm_not_found`.
+
+**Exact scalars** get an exponential if its series ends, as a translation's does, and a logarithm if the rotation is a multiple of such an exponential. There's no limit on their axes.
+
+**Your own scalar type** needs no change, and gets what exact scalars do, even if it rounds. So a turn by an angle fails with `:not_exact`. So does a series that would divide by zero, such as one with a fifth power modulo five, and so does `u^v`, since the package can't tell your numbers' signs.
+
+With floats, a turn in space takes about 1 microsecond for its exponential, 2 for a Versor's logarithm and 4 for a blend. A screw takes about 25, 90 and 120, also among 64 axes, and a blend in six full axes takes a millisecond. For many frames, take the logarithm once and scale it. An exponential that mixes 12 axes takes 0.2 s, and each further axis about four times as long, though a blade in all 64 takes 0.2 s.
+
+## Strong boosts
+
+A float versor's *strength* is its largest coefficient with no null axis, squared, over its squared norm. `apply`, exponentials, logarithms and blends can lose about as many digits as that has, with no failure, until it's refused as `:not_invertible`. In a conformal algebra, a translation by d along an axis is a boost of strength d² / 4.
+
+| | `F64` | `F32` |
+|-|-|-|
+| The promised error | 1e-10 | 1e-4 |
+| A conformal translation can pass it, in `apply`, from a distance of about | 1,200 | 50 |
+| One along an axis is refused from a distance of | 200,000 | 200 |
+| A boost that also turns can pass it, in a logarithm, from a strength of about | 10,000 | 100 |
+| Any boost is refused from a strength of | 1e10 | 1e4 |
+| The exponential of `a u^v` is refused once a is over | 12.2 | 5.29 |
+
+A translation along a diagonal of space is refused 1.7 times as far out. The errors were measured on points within a unit or two of the origin, relative to the answer's largest coefficient. A translation on a null axis is no boost, and has none of these limits.
 
 ## How sure it is
 
@@ -65,23 +115,28 @@ With floats, a product such as `m.times(v).times(m)` often has a *speck* of roun
 **Proved, for any scalars:**
 - `Algebra.new` succeeds just when it has at most 64 names, with none blank or repeated. The rule that gives products their signs then has the square that you declared for each name, and changes the sign when two axes are swapped.
 - A value never has two terms with the same axes, or an axis that its algebra lacks.
+- A blend is returned only if the logarithm between its motions is, whatever t is.
 
 **Proved, for integers:**
 - The axis that you ask for by name squares to what you declared, and swapping two axes changes the sign of their product.
 - The geometric and outer products are exactly associative.
 - The outer product of any number of dependent vectors is zero.
 - No answer is wrapped or rounded. Sums, multiples, quotients, every product, parts by grade, the changes of sign by grade, duals, `apply` and `factors.product` all give what arithmetic with no limit gives. `divided_by` gives none only for a remainder or a divisor of zero, and `apply` fails with `NotWhole` only if its answer isn't whole. That an `Overflow` has a real cause is only tested.
-- A versor keeps every grade and every scalar product, and so every length and angle. That goes for one from `then` or `inverse` too. That it's the reflection or rotation you meant, that `then` and `inverse` chain and undo it, and that every product of vectors with an inverse is accepted, are only tested.
+- A versor keeps every grade and every scalar product, and so every length and angle. That goes for one from `then`, `inverse` or `blend` too. That it's the reflection or rotation you meant, that `then` and `inverse` chain and undo it, and that every product of vectors with an inverse is accepted, are only tested.
 - If a value times its inverse is one, so is the inverse times the value.
+- An exponential is returned only for a value of grade two, or zero, whose series ends, and it's exactly that series' sum.
 
 **Checked on every call,** since a search finds these answers and isn't proved:
 - An inverse is returned only if it multiplies back to one. Integers test one side, and the other is proved. Other scalars that say `is_exact`, such as fractions, test both. The rest, such as floats, test only the value times the inverse.
 - Factors are returned only if they're vectors and rebuild the value.
+- A logarithm is returned only if its exponential is a multiple of the rotation.
 
-For scalars that say `is_exact`, it's proved that no answer gets around those checks, and that they compare exactly. They multiply by this package's own products, which are proved only for integers. With floats, they allow the error above, which for factors is relative to the value's largest term, and that's only tested.
+For scalars that say `is_exact`, it's proved that no inverse or factors get around those checks, and that they compare exactly. For a logarithm, that's proved with integers, as is its grade. They multiply by this package's own products, which are proved only for integers. With floats, they allow the error above, which for factors is relative to the value's largest term and for a strong boost's logarithm grows with its strength, and that's only tested.
 
 **Only tested:** everything else. That includes:
 - that an inverse or factors are found whenever they exist, and that the searches end;
+- that exponentials and logarithms are found within the limits above, that a logarithm takes the shortest way, and that a refusal gives the right reason;
+- that a blend acts as its two motions at its ends, and moves steadily;
 - the arithmetic of fractions and floats, and so the laws above with those scalars;
 - the accuracy of floats, which specks are forgiven, that their inverses and factors stay sparse, and that a long chain of them stays a versor;
 - the sign that the order of the names gives in `term` and `coefficient`, `components`, and printing.
