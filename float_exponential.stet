@@ -109,7 +109,7 @@ fn exponential_by_squaring(area: Multivector<Precise>) -> Multivector<Precise> {
 }
 
 // Takes out what rounding has added to a versor, and keeps its size and sign.
-fn as_precise_versor(value: Multivector<Precise>) -> Multivector<Precise> {
+fn as_precise_versor(take value: Multivector<Precise>) -> Multivector<Precise> {
   pivot = value.up_to_null_axes(0).largest_term()
   value.rebuilt_around(pivot.blade).scaled(pivot.coefficient)
 }
