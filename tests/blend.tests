@@ -105,3 +105,14 @@ test "distant poses blend when only rounding is left of their translations" (see
   second = first.then(draw_pose(space, each(0, 2), 0.0, edit rng))
   expect error_of_multiple(first.blend(second, 1.0).value, second.value) <= promised_error
 }
+
+test "conformal poses blend up to the distance at which they're refused" {
+  space = samples.with_squares<F64>([:one, :one, :one, :one, :minus_one])
+  unit = sum(space, [(0.5, "a d"), (0.5, "a e")])
+  turn = Versor.new(space.term(0.7, ["b", "c"]).exponential())
+  far = Versor.new(unit.scaled(199_000.0).exponential())
+  expect error_of_multiple(turn.blend(far, 1.0).value, far.value) <= promised_error
+  expect turn.blend(far, 1.02) fails :not_invertible
+  expect to_f32(unit).scaled(199.0).exponential() succeeds
+  expect to_f32(unit).scaled(201.0).exponential() fails :not_invertible
+}
