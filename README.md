@@ -131,7 +131,7 @@ A translation along a diagonal of space is refused 1.7 times as far out. The err
 - Factors are returned only if they're vectors and rebuild the value.
 - A logarithm is returned only if its exponential is a multiple of the rotation.
 
-For scalars that say `is_exact`, it's proved that no inverse or factors get around those checks, and that they compare exactly. For a logarithm, that's proved with integers, as is its grade. They multiply by this package's own products, which are proved only for integers. With floats, they allow the error above, which for factors is relative to the value's largest term and for a strong boost's logarithm grows with its strength, and that's only tested.
+For scalars that say `is_exact`, it's proved that no inverse or factors get around those checks, and that they compare exactly. For a Versor's logarithm, that's proved with integers, as is its grade. They multiply by this package's own products, which are proved only for integers. With floats, they allow the error above, which for factors is relative to the value's largest term and for a strong boost's logarithm grows with its strength, and that's only tested.
 
 **Only tested:** everything else. That includes:
 - that an inverse or factors are found whenever they exist, and that the searches end;
