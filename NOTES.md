@@ -1,8 +1,7 @@
 # Notes
 
 ## Open questions
-- **Is a screw that passes as a blade still a screw?** `x^y + 1e12 z^w` stays a blade, and a blade's exponential is to have only grades zero and two. But the ticket's own screw, `π/4 x^y + 1e12 z^w`, has a term of grade four. I let accuracy win: a blade's exponential keeps its higher grades if leaving them out would cost anything near the promised error. Past ten revolutions, where no accuracy is promised, a second motion that's a speck beside the angle counts as rounding. So does one in the last few bits of the product of two long translations on different null axes.
-- **Should a strong boost's logarithm be refused as soon as it misses the promised error?** Rule 9 was given with no exception, but the new calls are also to lose accuracy before they refuse, and to find every conformal logarithm. For some strong boosts, just rounding the true logarithm passes that error. I return it, so rule 9 has rule 6's exception.
+- **Should a turn be given if it can't be blended?** Where u squares to one and v to minus one, `1 + 3 u^v` takes `4 u` to `-5 u + 3 v` in their plane. But no steady motion gets there, so it has no logarithm. A turn is to be ready to blend, so I refuse such a pair with `:no_turn`.
 
 ## Rules that always hold
 1. Each axis squares to what I declared, and swapping two different axes changes the sign.
@@ -10,12 +9,14 @@
 3. The outer product of dependent vectors is zero.
 4. With exact scalars, an inverse that I'm given multiplies back to one, from either side.
 5. The factors that I'm given are vectors, and rebuild my value: exactly with exact scalars, and within the promised error with floats.
-6. A reflection or a rotation never changes a length, an angle or a grade. With floats, a strong boost loses accuracy, and a stronger one is refused. Exponentials, logarithms and blends share that limit, which README.md gives in figures.
+6. A reflection or a rotation never changes a length, an angle or a grade. With floats, a strong boost loses accuracy, and a stronger one is refused. Exponentials, logarithms, blends and turns share that limit, which README.md gives in figures.
 7. An integer answer is never wrapped or rounded. If it can't be exact, I'm told.
 8. A float value that's accepted as a blade or a product of vectors without its specks is accepted with them, whatever their grades. A speck is a term that's within the promised error of zero, beside the largest term with no more null axes than it has. So `1e-17 + x^w` has no speck, and is no blade.
-9. The exponential of a logarithm that I'm given is a multiple of my rotation: exactly with exact scalars, and within the promised error with floats, but for the strong boosts of rule 6.
+9. The exponential of a logarithm that I'm given is a multiple of my rotation: exactly with exact scalars, and within the promised error with floats. A strong boost's logarithm may miss that error before it's refused.
 10. A logarithm turns by at most half a turn in each of its planes.
 11. A blend acts as its first motion at 0 and its second at 1. It fails, whatever t is, where the logarithm between them does.
+12. A turn that I'm given takes my first vector to a positive multiple of my second: exactly with exact scalars, and within the promised error with floats, but for the strong boosts of rule 6.
+13. A turn moves in the plane of its two vectors, the short way, and leaves alone whatever is at right angles to both. Vectors that point the same way give the turn that moves nothing, and opposite ones have a failure of their own.
 
 ## Other rules
 - "A pure product of vectors" means both kinds: the outer one (a blade) and the geometric one. The package tests for each and factors each.
@@ -37,6 +38,7 @@
 - A long translation can hide a fault within a value's own grade, so `x^y + 1e12 z^w` is a blade, as the meeting of two parallel float planes has to be. In the same way, `1 + 1e12 v^w`, with both axes null, gets the geometric factors of `1e12 v^w`.
 - Rounding that isn't a speck is refused. So with two null axes and coordinates of 1e12 on them, most products `m v m` of vectors are no blade.
 - Where every axis squares to zero, an exponential can be applied, chained and inverted, but has no factors, since `1 + a^b` is no product of such vectors.
+- A screw that passes as a blade, such as `π/4 x^y + 1e12 z^w`, keeps the higher grades of its exponential, if leaving them out would cost anything near the promised error. Past ten revolutions, a second motion that's a speck beside the angle counts as rounding. So does one in the last few bits of the product of two long translations on different null axes.
 - A float exponential drops the specks of a value that uses more than six axes, unless they'd be more than specks of the answer.
 - A float logarithm keeps a rotation's specks if it can, so a very small turn is read back. Otherwise it drops them all, and their axes don't count toward its limit.
 - With integers, a blend needs a whole logarithm, but not a whole exponential, since any multiple of a motion will do.

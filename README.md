@@ -58,7 +58,7 @@ A product takes time for each pair of terms, so the number of terms matters more
 | `F64`, `F32` | Rounded. Inverses, versors and factors put up with an error of 1e-10, or 1e-4 for F32, relative to the largest numbers involved. A strong boost loses more than that, as "Strong boosts" says below. |
 | Your own | Give it a line for the trait `Scalar`, from `geometry/multivector/scalar`, as tests/modular.tests does for the integers modulo five. If it never rounds, say `is_exact = true` there. Your first release then proves some of this package's claims again, which takes from ten seconds to a minute or so. Where 2 or 3 is zero, `geometric_factors` may miss factors that exist, and `is_product_of_vectors` then says no. Modulo 2, that's about one product in eight. |
 
-With floats, a product such as `m.times(v).times(m)` often has a *speck* of rounding in another grade. A speck is a term that's within the error above of zero, relative to the largest term that has no more axes squaring to zero than it has. A value with specks tests, factors, reflects and rotates as it would without them, to within that error, and a larger stray term is refused, but for the exceptions at the top of NOTES.md. So `1e-17 + x^y` is a blade, but the long translation `1 + 1e12 x^w` isn't. Exact scalars have no specks. Sums, products, `==` and printing keep every term. An inverse, and the `product` of geometric factors, drop what's only in the last few bits.
+With floats, a product such as `m.times(v).times(m)` often has a *speck* of rounding in another grade. A speck is a term that's within the error above of zero, relative to the largest term that has no more axes squaring to zero than it has. A value with specks tests, factors, reflects and rotates as it would without them, to within that error, and a larger stray term is refused, but for the exceptions in NOTES.md. So `1e-17 + x^y` is a blade, but the long translation `1 + 1e12 x^w` isn't. Exact scalars have no specks. Sums, products, `==` and printing keep every term. An inverse, and the `product` of geometric factors, drop what's only in the last few bits.
 
 ## Smooth motions
 
