@@ -8,6 +8,7 @@ pub module
 part algebra, products, grades, duals, division, noise, inverse, versor
 part outer_factors, geometric_factors
 part exponential, float_exponential, logarithm, float_logarithm, blend
+part turn
 
 import ./core/basis { Blade, Metric, Product }
 import ./core/dense { Dense, Motion }
