@@ -131,19 +131,22 @@ fn Multivector.used_axes(self) -> Blade {
 }
 
 fn Multivector.widened(self) -> Multivector<Precise> {
-  algebra = Algebra<Precise> { declared: @algebra.declared, metric: @algebra.metric }
-  algebra.converted(self, amount => Precise(S.float_to_f64(amount)))
+  Algebra<Precise>.like(@algebra).converted(self, amount => Precise(S.float_to_f64(amount)))
 }
 
 fn Algebra.narrowed(self, value: Multivector<Precise>) -> Multivector<S> {
   @converted(value, amount => S.float_from_f64(amount.high))
 }
 
-fn Algebra.converted<S: Scalar, T: Scalar>(
+fn Algebra.like<S: Scalar, T: Scalar>(other: Algebra<T>) -> Algebra<S> {
+  Algebra { declared: other.declared, metric: other.metric }
+}
+
+fn Algebra.converted<S: Scalar, T: Scalar, E>(
   self,
   value: Multivector<T>,
-  convert: fn(T) -> S,
-) -> Multivector<S> {
+  convert: fn(T) -> S fails E,
+) -> Multivector<S> fails E {
   require value.algebra.dimension() == @dimension()
 
   converted =

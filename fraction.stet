@@ -67,4 +67,8 @@ pub Fraction is Scalar {
   }
 
   fn is_known_negative(value: Fraction) -> Bool { value.numerator.negative }
+
+  has_big_ratio = true
+  fn big_ratio_of(value: Fraction) -> (Integer, Integer) { (value.numerator, value.denominator) }
+  fn whole_from_big(value: Integer) -> Fraction { Fraction.from_integers(value, Integer.one()) }
 }

@@ -10,6 +10,7 @@ part outer_factors, geometric_factors
 part exponential, float_exponential, logarithm, float_logarithm, blend
 part turn
 
+import big { Integer }
 import ./core/basis { Blade, Metric, Product }
 import ./core/dense { Dense, Motion }
 import ./core/divisors { Factor, divides }

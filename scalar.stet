@@ -62,6 +62,13 @@ pub trait Scalar: Owned + Copy + Equal + Shown {
   const is_float: Bool = false
   float_to_f64(_value: Self) -> F64 uses nothing { panic("it isn't a float") }
   float_from_f64(_value: F64) -> Self uses nothing { panic("it isn't a float") }
+
+  // Its integers and fractions also give these, for turns. A denominator is always positive.
+  const has_big_ratio: Bool = false
+  big_ratio_of(_value: Self) -> (Integer, Integer) uses nothing { panic("it has no ratio") }
+  whole_from_big(_value: Integer) -> Self fails Self.Failure uses nothing {
+    panic("it has no ratio")
+  }
 }
 
 pub fn Scalar.negated(self) -> Self fails Self.Failure { Self.zero().minus(self) }
@@ -97,6 +104,10 @@ Int is Scalar {
 
   fn is_larger(self, other: Int) -> Bool { i128(self).abs() > i128(other).abs() }
   fn is_known_negative(value: Int) -> Bool { value < 0 }
+
+  has_big_ratio = true
+  fn big_ratio_of(value: Int) -> (Integer, Integer) { (Integer.from_int(value), Integer.one()) }
+  fn whole_from_big(value: Integer) -> Int fails Overflow { value.to_int() else fail Overflow {} }
 }
 
 Integer is Scalar {
@@ -125,6 +136,10 @@ Integer is Scalar {
 
   fn is_larger(self, other: Integer) -> Bool { @magnitude.compare(other.magnitude) > 0 }
   fn is_known_negative(value: Integer) -> Bool { value.negative }
+
+  has_big_ratio = true
+  fn big_ratio_of(value: Integer) -> (Integer, Integer) { (value, Integer.one()) }
+  fn whole_from_big(value: Integer) -> Integer { value }
 }
 
 // The relative errors that count as rounding. Each leaves about a third of the type's digits for

@@ -1,4 +1,4 @@
-// What the tests of exponentials, logarithms and blends share.
+// What the tests of exponentials, logarithms, blends and turns share.
 
 import multivector { Algebra, Multivector, Square }
 import random
@@ -10,6 +10,13 @@ pub const promised_f32_error = 1e-4
 
 pub fn rigid<S: Scalar>() -> Algebra<S> {
   Algebra<S>.new([("x", :one), ("y", :one), ("z", :one), ("w", :zero)])
+}
+
+// x, y, z and u square to one, v, p and q to minus one, and w to zero.
+pub fn mixed<S: Scalar>() -> Algebra<S> {
+  positive = ["x", "y", "z", "u"].map(name => (name, Square.one))
+  negative = ["v", "p", "q"].map(name => (name, Square.minus_one))
+  Algebra<S>.new(positive + negative + [("w", Square.zero)])
 }
 
 // Adds up terms such as `(3, "x y")`.
