@@ -8,7 +8,7 @@ pub module
 part algebra, products, grades, duals, division, noise, inverse, versor
 part outer_factors, geometric_factors
 part exponential, float_exponential, logarithm, float_logarithm, blend
-part turn
+part turn, float_turn
 
 import big { Integer }
 import ./core/basis { Blade, Metric, Product }

@@ -38,6 +38,7 @@ pub fn Multivector.turn_to(self, target: Multivector<S>) -> Versor<S>
   require @algebra == target.algebra
 
   (from, to) = (@as_direction(), target.as_direction())
+  if S.is_float { return float_turn(from, to) }
   if S.has_big_ratio { exact_turn(from, to) } else { turn_between_equal_lengths(from, to) }
 }
 

@@ -1,0 +1,62 @@
+// The turn between floats. Each vector is an exact multiple of one of big integers, so only the
+// answer is rounded, however long the vectors are and however near to parallel.
+
+part of multivector
+
+const mantissa_bits = 53
+
+// With this many zeros on each vector, rounding a square root to a whole number costs nothing.
+const spare_bits = 32
+
+fn float_turn<S: Scalar>(from: Multivector<S>, to: Multivector<S>) -> Versor<S>
+    fails TurnError | MotionError | VersorError | S.Failure {
+  // In these three cases, the exact answer would be a large motion made of the caller's rounding.
+  (from_body, to_body) = (from.up_to_null_axes(0), to.up_to_null_axes(0))
+  if from.points_along(to.negated()) { fail :opposite }
+  if from_body.is_nearly_null() and to_body.is_nearly_null() and from.points_along(to) {
+    return Versor.from_reduced(from.algebra.one())
+  }
+
+  if from_body.points_along(to_body.negated()) { fail :no_turn }
+
+  whole = whole_turn(from.without_exponents(), to.without_exponents()).0
+  size = whole.up_to_null_axes(0).largest()
+  turn = from.algebra.converted(whole, amount => {
+    S.float_from_f64(amount.divide_to_float(size) else fail MotionError.not_finite)
+  })
+
+  if not turn.is_finite() { fail :not_finite }
+  Versor.from_reduced(turn)
+}
+
+// Returns a positive multiple of this value.
+fn Multivector.without_exponents(self) -> Multivector<Integer> {
+  exponents = @terms.map(term => S.float_to_f64(term.coefficient).frexp().1)
+  least = exponents.min() else panic("a direction isn't zero")
+  Algebra<Integer>.like(@algebra).converted(self, amount => {
+    (fraction, exponent) = S.float_to_f64(amount).frexp()
+    mantissa = Integer.from_float(fraction.ldexp(mantissa_bits)) else panic("a direction is finite")
+    mantissa.shl(exponent - least + spare_bits)
+  })
+}
+
+// Whether two directions are the same to within the promised error. Each coordinate gets an eighth
+// of it, so that 64 of them can't add up to more.
+fn Multivector.points_along(self, other: Multivector<S>) -> Bool fails S.Failure {
+  mine = @with_largest_of_one() else return false
+  theirs = other.with_largest_of_one() else return false
+  mine.dwarfs(mine.minus(theirs).scaled(S.float_from_f64(8.0)))
+}
+
+// Unlike `reduced`, this keeps the signs.
+fn Multivector.with_largest_of_one(self) -> Multivector<S>? fails S.Failure {
+  largest = @largest()
+  @divided_by(largest.negated_if(S.is_known_negative(largest)))
+}
+
+// Whether a vector's square is within the last few bits of the numbers that add up to it.
+fn Multivector.is_nearly_null(self) -> Bool fails S.Failure {
+  unit = @reduced()
+  squares = unit.terms.sum(term => S.float_to_f64(term.coefficient).powi(2))
+  is_noise(unit.scalar_product(unit), S.float_from_f64(squares))
+}
