@@ -80,7 +80,10 @@ pub fn rounds_to(value: Multivector<F64>, terms: [(F64, Str)]) -> Bool {
 pub fn to_f32(value: Multivector<F64>) -> Multivector<F32> { converted(value, n => F32(n)) }
 pub fn to_f64(value: Multivector<F32>) -> Multivector<F64> { converted(value, n => F64(n)) }
 
-fn converted<S: Scalar, T: Scalar>(value: Multivector<S>, convert: fn(S) -> T) -> Multivector<T> {
+pub fn converted<S: Scalar, T: Scalar>(
+  value: Multivector<S>,
+  convert: fn(S) -> T,
+) -> Multivector<T> {
   space = Algebra<T>.new(value.algebra.axes().map(axis => (axis.name[..], axis.square)))
   var total = space.zero()
   for part in value.components() {
