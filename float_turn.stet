@@ -19,14 +19,24 @@ fn float_turn<S: Scalar>(from: Multivector<S>, to: Multivector<S>) -> Versor<S>
 
   if from_body.points_along(to_body.negated()) { fail :no_turn }
 
-  whole = whole_turn(from.without_exponents(), to.without_exponents()).0
-  size = whole.up_to_null_axes(0).largest()
-  turn = from.algebra.converted(whole, amount => {
-    S.float_from_f64(amount.divide_to_float(size) else fail MotionError.not_finite)
-  })
+  from.algebra.rounded_versor(whole_turn(from.without_exponents(), to.without_exponents()).0)
+}
 
-  if not turn.is_finite() { fail :not_finite }
-  Versor.from_reduced(turn)
+// The norm is taken before rounding. Adding up thousands of rounded terms could give a boost that's
+// far too strong a norm that passes.
+fn Algebra.rounded_versor(self, whole: Multivector<Integer>) -> Versor<S>
+    fails MotionError | VersorError | S.Failure {
+  size = whole.up_to_null_axes(0).largest()
+  squared_norm = rounded_quotient<S>(whole.scalar_product(whole.reversed()), size.times(size))
+  if squared_norm.is_negligible(S.one()) { fail :not_invertible }
+  value = @converted(whole, amount => rounded_quotient<S>(amount, size))
+  Versor { value, reverse: value.reversed(), squared_norm }
+}
+
+fn rounded_quotient<S: Scalar>(dividend: Integer, divisor: Integer) -> S fails MotionError {
+  quotient = S.float_from_f64(dividend.divide_to_float(divisor) else fail :not_finite)
+  if not S.float_to_f64(quotient).is_finite() { fail :not_finite }
+  quotient
 }
 
 // Returns a positive multiple of this value.

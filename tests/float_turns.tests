@@ -1,7 +1,9 @@
 import math { pi }
-import multivector { Multivector, Square }
+import multivector { Algebra, Multivector, Square }
+import random
 import ./motions { error, mixed, promised_error, promised_f32_error, sum, to_f32, to_f64 }
 import ./samples
+import ./wide_samples
 
 fn floats(terms: [(F64, Str)]) -> Multivector<F64> { sum(mixed<F64>(), terms) }
 
@@ -103,4 +105,29 @@ test "a weak boost is found between vectors that are nearly null" {
   from = floats([(1e12 + 1.0, "u"), (1e12 - 1.0, "v")])
   turn = from.turn_to(floats([(4e12 + 1.0, "u"), (4e12 - 1.0, "v")]))
   expect error(turn.apply(along("u", 4.0)), floats([(5.0, "u"), (3.0, "v")])) <= 1e-15
+}
+
+test "rounding in 64 axes doesn't pass for a turn between null vectors" {
+  var rng = random.new(1)
+  space = wide_samples.algebra<F32>(List.filled_by(64, at => Square.all[at / 32]))
+  for _ in 0..60 {
+    (from, to) = (draw_null_vector(space, edit rng), draw_null_vector(space, edit rng))
+    expect from.turn_to(to) fails :unlike_squares | :no_turn | :not_invertible
+  }
+}
+
+// Its coordinates are all about as large, so a turn has 2,016 terms that nearly cancel in its norm.
+fn draw_null_vector(space: Algebra<F32>, edit rng: random.Rng) -> Multivector<F32> {
+  drawn = List.filled_by(64, _ => (1.0 + rng.float() / 100.0).copysign(rng.float() - 0.5))
+  balance = (drawn[..32].sum(n => n * n) / drawn[32..].sum(n => n * n)).sqrt()
+  space.vector(drawn[..32].map(n => F32(n)) + drawn[32..].map(n => F32(n * balance)))
+}
+
+test "directions just past the promised error of opposite have a turn" {
+  space = wide_samples.algebra<F64>(List.filled(each(2, 64), Square.one))
+  from = space.axis("e0")
+  aside = space.vector(List.filled(space.dimension(), 1.0)).minus(from)
+  gap = aside.scaled(1.01 / F64(space.dimension() - 1).sqrt())
+  expect from.turn_to(gap.scaled(promised_error).minus(from)) succeeds
+  expect to_f32(from).turn_to(to_f32(gap.scaled(promised_f32_error).minus(from))) succeeds
 }
