@@ -37,15 +37,19 @@ fn Versor.completed(self) -> Versor<S> fails VersorError | S.Failure {
 
 // This allows the promised error, or else what a strong boost makes of the last few bits.
 fn Versor.is_near_a_multiple_of(self, other: Multivector<S>) -> Bool fails S.Failure {
-  body = @value.up_to_null_axes(0)
-  pivot = body.largest_term()
+  pivot = @value.up_to_null_axes(0).largest_term()
   unit = other.divided_by(other.at(pivot.blade)) else return false
   error = unit.scaled(pivot.coefficient).minus(@value)
   if @value.dwarfs(error) { return true }
 
-  squares = body.terms.sum(term => S.float_to_f64(term.coefficient).powi(2))
-  strength = S.float_from_f64(squares / S.float_to_f64(@squared_norm))
+  strength = S.float_from_f64(@total_strength())
   error.terms.all(term => is_noise(term.coefficient, strength.times(pivot.coefficient)))
+}
+
+// How much a boost magnifies rounding, counting each term that has no null axis.
+fn Versor.total_strength(self) -> F64 {
+  squares = @value.up_to_null_axes(0).terms.sum(term => S.float_to_f64(term.coefficient).powi(2))
+  squares / S.float_to_f64(@squared_norm)
 }
 
 // From four axes up, the search is better even in one plane, since the formula magnifies specks.

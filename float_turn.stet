@@ -19,7 +19,24 @@ fn float_turn<S: Scalar>(from: Multivector<S>, to: Multivector<S>) -> Versor<S>
 
   if from_body.points_along(to_body.negated()) { fail :no_turn }
 
-  from.algebra.rounded_versor(whole_turn(from.without_exponents(), to.without_exponents()).0)
+  (whole_from, whole_to) = (from.without_exponents(), to.without_exponents())
+  turn = from.algebra.rounded_versor(whole_turn(whole_from, whole_to).0)
+  if turn.leaves_only_rounding(whole_from, whole_to) { fail :not_invertible }
+  turn
+}
+
+// A boost magnifies rounding by its strength. If it also shrinks the coordinates of `from`, that
+// rounding may be all that's left of them, and could point any way.
+fn Versor.leaves_only_rounding(self, from: Multivector<Integer>, to: Multivector<Integer>) -> Bool
+    fails S.Failure {
+  growth = (relative_square(from) / relative_square(to)).sqrt()
+  S.one().plus(S.float_from_f64(growth / (2.0 * @total_strength()))) == S.one()
+}
+
+// A vector's square, over that of its largest coordinate on an axis that isn't null.
+fn relative_square(vector: Multivector<Integer>) -> F64 {
+  size = vector.up_to_null_axes(0).largest()
+  vector.scalar_product(vector).divide_to_float(size.times(size)) else panic("it isn't null")
 }
 
 // The norm is taken before rounding. Adding up thousands of rounded terms could give a boost that's

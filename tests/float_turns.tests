@@ -96,9 +96,27 @@ test "a turn is refused once its boost is too strong to apply" {
   // This is a conformal translation.
   (x, light) = (along("x"), floats([(1.0, "u"), (1.0, "v")]))
   expect x.turn_to(x.plus(light.scaled(199_000.0))) succeeds
+  expect x.plus(light.scaled(199_000.0)).turn_to(x) succeeds
   expect x.turn_to(x.plus(light.scaled(201_000.0))) fails :not_invertible
   expect to_f32(x).turn_to(to_f32(x.plus(light.scaled(199.0)))) succeeds
   expect to_f32(x).turn_to(to_f32(x.plus(light.scaled(201.0)))) fails :not_invertible
+}
+
+test "a boost is refused before rounding can send its vector the wrong way" (seed: u64) {
+  var rng = random.new(seed)
+  (rapidity, heading) = (7.0 + 3.0 * rng.float(), pi * rng.float())
+  speed = rapidity.sinh()
+  from = to_f32(floats([
+    (rapidity.cosh(), "v"),
+    (speed * heading.cos(), "x"),
+    (speed * heading.sin(), "y"),
+  ]))
+  turn = from.turn_to(to_f32(along("v"))) catch _ {
+    expect rapidity > 8.0
+    return
+  }
+
+  expect turn.apply(from).coefficient(["v"]) > 0.0
 }
 
 test "a weak boost is found between vectors that are nearly null" {
