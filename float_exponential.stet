@@ -149,7 +149,19 @@ fn Algebra.converted<S: Scalar, T: Scalar, E>(
 ) -> Multivector<S> fails E {
   require value.algebra.dimension() == @dimension()
 
+  claim if succeeds { result.is_in(self) }
+  claim if succeeds and S.is_integer and every term in value.terms {
+    convert(term.coefficient) returns changed and changed.as_int() == term.coefficient.as_int()
+  } {
+    result.exact().matches(value.exact())
+  }
+
   converted =
     value.terms.map(term => Term { blade: term.blade, coefficient: convert(term.coefficient) })
+  proof {
+    terms.totals_are_coefficients(value.terms)
+    terms.totals_are_coefficients(converted)
+  }
+
   @of(terms.without_zeros(converted))
 }

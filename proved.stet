@@ -17,6 +17,7 @@ pub proof fn the_exact_scalars_say_so() {
   claim Int.is_integer, Integer.is_integer
   claim Int.is_exact, Integer.is_exact, Fraction.is_exact
   claim not Int.is_float, not Integer.is_float
+  claim Int.has_big_ratio, Integer.has_big_ratio
 }
 
 // The laws below say that two integer values are the same by `is_same`. These show that it's `==`.

@@ -65,8 +65,18 @@ pub trait Scalar: Owned + Copy + Equal + Shown {
 
   // Its integers and fractions also give these, for turns. A denominator is always positive.
   const has_big_ratio: Bool = false
-  big_ratio_of(_value: Self) -> (Integer, Integer) uses nothing { panic("it has no ratio") }
+
+  big_ratio_of(_value: Self) -> (Integer, Integer) uses nothing {
+    claim if Self.is_integer {
+      result.0.value() == _value.as_int() and result.1.value() == 1
+    }
+
+    panic("it has no ratio")
+  }
+
   whole_from_big(_value: Integer) -> Self fails Self.Failure uses nothing {
+    claim if succeeds and Self.is_integer { result.as_int() == _value.value() }
+
     panic("it has no ratio")
   }
 }

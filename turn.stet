@@ -37,30 +37,68 @@ pub fn Multivector.turn_to(self, target: Multivector<S>) -> Versor<S>
     fails TurnError | MotionError | VersorError | S.Failure {
   require @algebra == target.algebra
 
+  claim if succeeds and S.is_integer and S.has_big_ratio and not S.is_float {
+    result.is_turn(self, target)
+  }
+
   (from, to) = (@as_direction(), target.as_direction())
   if S.is_float { return float_turn(from, to) }
   if S.has_big_ratio { exact_turn(from, to) } else { turn_between_equal_lengths(from, to) }
 }
 
+// It's a sound rotation, and takes `from` to a positive multiple of `to`.
+internal spec fn Versor.is_turn(self, from: Multivector<S>, to: Multivector<S>) -> Bool {
+  @is_sound()
+    and not @is_reflection()
+    and identical(@value.algebra, from.algebra)
+    and @value.exact().is_turn(from.metric(), from.whole(), from.exact(), to.exact())
+}
+
 // Drops the specks of other grades. Those of grade one stay, since they may be a very small turn.
 fn Multivector.as_direction(self) -> Multivector<S> fails TurnError | MotionError | S.Failure {
+  claim if succeeds { identical(result.algebra, @algebra) }
+  claim if succeeds and S.is_integer { result.exact().matches(@exact()) and @exact().has_grade(1) }
+
   if not @is_finite() { fail :not_finite }
   if @is_zero() { fail :zero_vector }
-  if not are_vectors([@without_specks()]) { fail :not_a_vector }
+  clean = @without_specks()
+  if clean.terms.any(term => basis.grade(term.blade) != 1) { fail :not_a_vector }
+  proof terms.totals_are_coefficients(clean.terms)
   @grade(1)
 }
 
 fn exact_turn<S: Scalar>(from: Multivector<S>, to: Multivector<S>) -> Versor<S>
     fails TurnError | VersorError | S.Failure {
-  (turn, is_rounded) = whole_turn(from.without_denominators(), to.without_denominators())
+  require from.algebra == to.algebra
+
+  spec a = from.exact()
+  spec b = to.exact()
+
+  claim if succeeds and S.is_integer and a.has_grade(1) and b.has_grade(1) {
+    result.is_turn(from, to)
+  }
+
+  (whole, is_rounded) = whole_turn(from.without_denominators(), to.without_denominators())
   if is_rounded { fail :irrational }
-  Versor.from_reduced(from.algebra.converted(turn.reduced(), amount => S.whole_from_big(amount)))
+  reduced = from.algebra.converted(whole.reduced(), amount => S.whole_from_big(amount))
+  turn = Versor.from_reduced(reduced)
+  proof if S.is_integer and a.has_grade(1) and b.has_grade(1) {
+    dense.turns_reduce(from.metric(), from.whole(), whole.exact(), turn.value.exact(), a, b)
+    terms.totals_are_coefficients(turn.value.terms)
+  }
+
+  turn
 }
 
 // Returns a positive multiple of this value.
 fn Multivector.without_denominators(self) -> Multivector<Integer> {
+  claim identical(result.algebra, Algebra<Integer>.like(@algebra))
+  claim if S.is_integer { result.exact() == @exact() }
+
   var common = Integer.one()
   for term in @terms {
+    invariant if S.is_integer { common.value() == 1 }
+
     denominator = S.big_ratio_of(term.coefficient).1
     if not remainder_of(common, denominator).is_zero() { common = common.times(denominator) }
   }
@@ -74,13 +112,60 @@ fn Multivector.without_denominators(self) -> Multivector<Integer> {
 // Also returns whether its square root had to be rounded to a whole number.
 fn whole_turn(from: Multivector<Integer>, to: Multivector<Integer>) -> (Multivector<Integer>, Bool)
     fails TurnError {
-  product = to.times(from)
-  if product.without_scalar().is_zero() {
-    if from.terms[0].coefficient.sign() != to.terms[0].coefficient.sign() { fail :opposite }
+  require from.algebra == to.algebra
+
+  spec a = from.exact()
+  spec b = to.exact()
+  spec metric = from.metric()
+
+  claim if succeeds { identical(result.0.algebra, from.algebra) }
+  claim if succeeds and not result.1 { result.0.exact().at(0) != 0 }
+  claim if succeeds and not result.1 and a.has_grade(1) and b.has_grade(1) {
+    result.0.exact().squared_norm(metric) == 0
+      or result.0.exact().is_turn(metric, from.whole(), a, b)
+  }
+
+  (from_size, to_size) = (from.largest(), to.largest())
+  if from.scaled(to_size).minus(to.scaled(from_size)).is_zero() {
+    if from_size.times(to_size).sign() != 1 { fail :opposite }
+    proof {
+      dense.multiples_point_along(a, Factor { value: to_size.value() }, b, Factor {
+        value: from_size.value(),
+      })
+
+      dense.one_is_a_turn(metric, from.whole(), a, b)
+    }
+
     return (from.algebra.one(), false)
   }
 
+  product = to.times(from)
   (from_square, to_square) = (from.scalar_product(from), to.scalar_product(to))
+  (lengths, is_rounded) = product_of_lengths(from_square, to_square, product.scalar_part())
+  spec added = lengths.value()
+  turn = from.algebra.scalar(lengths).plus(product)
+  proof if not is_rounded and a.has_grade(1) and b.has_grade(1) {
+    from.stays_within()
+    to.stays_within()
+    dense.scalar_products_are_parts(metric, a, a)
+    dense.scalar_products_are_parts(metric, b, b)
+    dense.lengths_complete_a_turn(metric, from.whole(), a, b, added)
+    prove turn.exact().matches(b.times(metric, a).plus(dense.scalar(added)))
+  }
+
+  (turn, is_rounded)
+}
+
+// Takes the scalar products of two vectors that aren't parallel, and fails if no turn joins them.
+// The answer has the sign of their squares, and comes with whether it was rounded.
+fn product_of_lengths(from_square: Integer, to_square: Integer, dot: Integer) -> (Integer, Bool)
+    fails TurnError {
+  claim if succeeds and not result.1 {
+    result.0.value() * result.0.value() == from_square.value() * to_square.value()
+      and result.0.value() * from_square.value() > 0
+      and result.0.value() + dot.value() != 0
+  }
+
   sign = from_square.sign()
   if to_square.sign() != sign { fail :unlike_squares }
 
@@ -88,12 +173,12 @@ fn whole_turn(from: Multivector<Integer>, to: Multivector<Integer>) -> (Multivec
   if sign == 0 { fail :no_turn }
 
   // A translation or a boost never gets as far as a right angle.
-  (dot, squares) = (product.scalar_part(), from_square.times(to_square))
-  turns_by_an_angle = squares.is_larger(dot.times(dot))
+  squares = from_square.times(to_square)
+  turns_by_an_angle = dot.times(dot).compare(squares) < 0
   if not turns_by_an_angle and dot.sign() != sign { fail :no_turn }
 
-  lengths = squares.magnitude.sqrt().to_integer()
-  (product.plus(from.algebra.scalar(lengths.mul_int(sign))), lengths.times(lengths) != squares)
+  root = squares.magnitude.sqrt().to_integer()
+  (root.negated_if(sign < 0), root.times(root).compare(squares) != 0)
 }
 
 // This needs no signs or square roots, which a user's scalars don't give.

@@ -2,7 +2,7 @@
 // limit on its size. Nothing here runs.
 
 part proofs/sums, proofs/dense_laws, proofs/both_sides, proofs/versors, proofs/motions
-part proofs/series
+part proofs/series, proofs/turns
 
 import ./basis { Blade, Metric, Product }
 import ./divisors { Factor }

@@ -1,5 +1,5 @@
-// A reflection or a rotation never changes a length, an angle or a grade. `Versor.new`, `then` and
-// `inverse` claim that what they return is sound, and nothing else makes a Versor.
+// A reflection or a rotation never changes a length, an angle or a grade. Each call that makes a
+// Versor of integers claims that it's sound.
 
 part of proved
 
@@ -55,4 +55,19 @@ pub fn part_moved_both_ways<S: Scalar>(
   }
 
   (moved_part, moved.grade(grade))
+}
+
+// A turn takes its first vector to a positive multiple of its second.
+pub fn turned_toward<S: Scalar>(from: Multivector<S>, to: Multivector<S>) -> Multivector<S> {
+  claim if succeeds and S.is_integer and S.has_big_ratio and not S.is_float {
+    result.exact().points_along(to.exact())
+  }
+
+  turn = from.turn_to(to)
+  moved = turn.apply(from)
+  proof if S.is_integer and S.has_big_ratio and not S.is_float {
+    dense.directions_divide(turn.exact().squared_norm(), moved.exact(), to.exact())
+  }
+
+  moved
 }
