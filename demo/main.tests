@@ -17,5 +17,7 @@ test "the tour prints its answers" {
     frame 2: turned 45.0 degrees, corner at (0.707, 2.121, 5.000)
     frame 3: turned 67.5 degrees, corner at (-0.159, 2.230, 7.000)
     frame 4: turned 90.0 degrees, corner at (-1.000, 2.000, 9.000)
+    aimed at 3 x + 4 z, the camera's top faces (-0.800, 0.000, 0.600)
+    aimed at -2 x, the camera's top faces (0.000, 0.000, 1.000)
     """
 }

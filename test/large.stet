@@ -94,6 +94,21 @@ fn turns_a_wide_blade(edit rng: random.Rng) -> Bool {
   a.outer(b).exponential().grades() == [0, 2]
 }
 
+// The coordinates spread over the whole range of floats.
+fn turns_between_wide_vectors(edit rng: random.Rng) -> Bool {
+  names = List.filled_by(64, index => "e{index}")
+  space = Algebra<F64>.euclidean(names.map(name => name[..]))
+  from = draw_vector(space, () => (rng.float() - 0.5).ldexp(rng.below(2090) - 1070))
+  to = draw_vector(space, () => rng.float() - 0.5)
+  is_close(from.turn_to(to).apply(with_unit_length(from)), with_unit_length(to))
+}
+
+fn with_unit_length(vector: Multivector<F64>) -> Multivector<F64> {
+  var length = 0.0
+  for part in vector.components() { length = length.hypot(part.coefficient) }
+  vector.scaled(1.0 / length)
+}
+
 fn confirm<E>(job: Str, passes: fn() -> Bool fails E) fails E {
   start = Clock.monotonic()
   if not passes() { panic("{job} failed") }
@@ -110,4 +125,5 @@ fn main() {
   confirm("factoring the whole space", () => factors_the_whole_space())
   confirm("turning by a full area", () => turns_a_full_area(edit rng))
   confirm("turning by a wide blade", () => turns_a_wide_blade(edit rng))
+  confirm("turning between wide vectors", () => turns_between_wide_vectors(edit rng))
 }

@@ -44,6 +44,7 @@ fn main() {
     area.dual().undual() == area and area.regressive(space.pseudoscalar()) == area,
     area.metric_dual().inner(x).even_part().conjugated().coefficient([]) == modulo(0),
     turn.blend(turn.then(shift), modulo(2)).apply(v) == turn.then(shift).then(shift).apply(v),
+    space.axis("y").turn_to(x.scaled(modulo(2))).apply(space.axis("y")) == x.scaled(modulo(2)),
   ]
   Console.print("{holds}")
 }
@@ -51,4 +52,4 @@ END
 
 stet add "$package" geometry/multivector
 stet release main.stet -o main
-test "$(./main)" = "[true, true, true, true, true, true]"
+test "$(./main)" = "[true, true, true, true, true, true, true]"
