@@ -22,7 +22,7 @@ fn main() {
 }
 ```
 
-demo/main.stet also rotates by an angle, intersects lines, inverts with fractions, and animates a body between two rigid poses.
+demo/main.stet also rotates by an angle, intersects lines, inverts with fractions, animates a body between two rigid poses, and aims a camera.
 
 ## The calls
 
@@ -38,6 +38,7 @@ demo/main.stet also rotates by an angle, intersects lines, inverts with fraction
 | Take duals, and intersect | `dual`, `undual`, `metric_dual`, `regressive` |
 | Invert | `inverse()`, which is none if there's none with scalars of that type |
 | Reflect or rotate | `value.apply(target)`. To repeat or chain it, use `Versor.new(value)`, which has `apply`, `then` and `inverse` |
+| Turn one direction to another | `from.turn_to(to)` |
 | Step by a velocity, or read one back | `area.exponential()`, and `logarithm()` on a value or a Versor |
 | Animate between two Versors | `first.blend(second, t)` |
 | Factor an outer product | `is_blade()`, `outer_factors()` |
@@ -93,9 +94,34 @@ Any other fails with `:logarithm_not_found`.
 
 With floats, a turn in space takes about 1 microsecond for its exponential, 2 for a Versor's logarithm and 4 for a blend. A screw takes about 25, 90 and 120, also among 64 axes, and a blend in six full axes takes a millisecond. For many frames, take the logarithm once and scale it. An exponential that mixes 12 axes takes 0.2 s, and each further axis about four times as long, though a blade in all 64 takes 0.2 s.
 
+## Turns
+
+`from.turn_to(to)` is the Versor that makes one vector point the way of another, whatever their lengths. It moves in their plane, the short way, and leaves alone whatever is at right angles to both. It may be a translation or a boost. Vectors that already point the same way give the Versor that moves nothing, even if they square to zero.
+
+```stet
+turn = ahead.turn_to(target) catch :opposite { Versor.new(up.dual()) }  // a half turn, in space
+```
+
+| Failure | Why |
+|-|-|
+| `:opposite` | The vectors span no plane, so choose a half turn yourself. |
+| `:zero_vector`, `:not_a_vector` | One is zero, or has a term of another grade that isn't a speck. |
+| `:unlike_squares` | One squares to a positive number and the other to a negative one, or just one squares to zero. |
+| `:no_turn` | No steady motion in their plane joins them. Both square to zero, or they face apart in a plane that only translates or boosts, as `x` and `-x + w` do. |
+| `:irrational` | With integers or fractions, the ratio of their lengths isn't a fraction, as from `x` to `x + y`. |
+| `:unequal_lengths` | With your own scalar type, their lengths differ. |
+| `:not_finite` | An infinity or a NaN was given, or a translation is too long for a float. It's a `MotionError`, and those above are `TurnError`s. |
+| `:not_invertible` | A float boost is too strong, as below. It's a `VersorError`. |
+
+**Floats** of both sizes keep the promised error at any length, since only the answer is rounded. That holds for very small turns and nearly opposite vectors too. Directions count as opposite if each coordinate is within an eighth of that error. Vectors that are nearly opposite but for a null axis turn about a distant point, and `apply`'s error on that axis is relative to the distance. A turn in space takes about 2 microseconds. One in 64 full axes takes under 10 ms, though applying it takes 5 s.
+
+**Integers and fractions** get an exact turn. `Int` fails with `Overflow` only if the turn in its lowest terms, or a step of its squared norm, doesn't fit. As with any exact rotation, it blends only if its logarithm's series ends.
+
+**Your own scalar type** needs no change. The package can't take its square roots or tell its signs, so it gets a turn only between vectors with the same square, and that takes the first to the second itself. Any other pair fails with `:unequal_lengths`, even `x` and `2 x`, so scale one first. If your type rounds, the lengths have to agree well enough for the turn to arrive within its own error. A pair that faces apart in a plane that boosts isn't refused, and gets a rotation with no logarithm.
+
 ## Strong boosts
 
-A float versor's *strength* is its largest coefficient with no null axis, squared, over its squared norm. `apply`, exponentials, logarithms and blends can lose about as many digits as that has, with no failure, until it's refused as `:not_invertible`. In a conformal algebra, a translation by d along an axis is a boost of strength d² / 4.
+A float versor's *strength* is its largest coefficient with no null axis, squared, over its squared norm. `apply`, exponentials, logarithms and blends can lose about as many digits as that has, with no failure, until it's refused as `:not_invertible`. A turn is refused there too. In a conformal algebra, a translation by d along an axis is a boost of strength d² / 4.
 
 | | `F64` | `F32` |
 |-|-|-|
@@ -107,6 +133,8 @@ A float versor's *strength* is its largest coefficient with no null axis, square
 | The exponential of `a u^v` is refused once a is over | 12.2 | 5.29 |
 
 A translation along a diagonal of space is refused 1.7 times as far out. The errors were measured on points within a unit or two of the origin, relative to the answer's largest coefficient. A translation on a null axis is no boost, and has none of these limits.
+
+A boost that shrinks a vector's coordinates also costs it as many digits as they shrink by. So a turn from a nearly null vector is refused sooner, if applying it to that vector would leave no digit right. The turn from `cosh(a) u + sinh(a) v` to `u` is refused from an a of about 18, or 8.5 for F32, where rounding has all but made that vector null.
 
 ## How sure it is
 
@@ -122,7 +150,8 @@ A translation along a diagonal of space is refused 1.7 times as far out. The err
 - The geometric and outer products are exactly associative.
 - The outer product of any number of dependent vectors is zero.
 - No answer is wrapped or rounded. Sums, multiples, quotients, every product, parts by grade, the changes of sign by grade, duals, `apply` and `factors.product` all give what arithmetic with no limit gives. `divided_by` gives none only for a remainder or a divisor of zero, and `apply` fails with `NotWhole` only if its answer isn't whole. That an `Overflow` has a real cause is only tested.
-- A versor keeps every grade and every scalar product, and so every length and angle. That goes for one from `then`, `inverse` or `blend` too. That it's the reflection or rotation you meant, that `then` and `inverse` chain and undo it, and that every product of vectors with an inverse is accepted, are only tested.
+- A versor keeps every grade and every scalar product, and so every length and angle. That goes for one from `then`, `inverse`, `blend` or `turn_to` too. That it's the reflection or rotation you meant, that `then` and `inverse` chain and undo it, and that every product of vectors with an inverse is accepted, are only tested.
+- A turn is a rotation, and applying it to its first vector gives a positive multiple of its second.
 - If a value times its inverse is one, so is the inverse times the value.
 - An exponential is returned only for a value of grade two, or zero, whose series ends, and it's exactly that series' sum.
 
@@ -130,12 +159,14 @@ A translation along a diagonal of space is refused 1.7 times as far out. The err
 - An inverse is returned only if it multiplies back to one. Integers test one side, and the other is proved. Other scalars that say `is_exact`, such as fractions, test both. The rest, such as floats, test only the value times the inverse.
 - Factors are returned only if they're vectors and rebuild the value.
 - A logarithm is returned only if its exponential is a multiple of the rotation.
+- With your own scalar type, a turn is returned only if it takes the first vector to the second.
 
 For scalars that say `is_exact`, it's proved that no inverse or factors get around those checks, and that they compare exactly. For a Versor's logarithm, that's proved with integers, as is its grade. They multiply by this package's own products, which are proved only for integers. With floats, they allow the error above, which for factors is relative to the value's largest term and for a strong boost's logarithm grows with its strength, and that's only tested.
 
 **Only tested:** everything else. That includes:
 - that an inverse or factors are found whenever they exist, and that the searches end;
 - that exponentials and logarithms are found within the limits above, that a logarithm takes the shortest way, and that a refusal gives the right reason;
+- that a turn is found whenever there is one, stays in its plane and goes the short way, that a refusal gives the right reason, and that it arrives with fractions and floats;
 - that a blend acts as its two motions at its ends, and moves steadily;
 - the arithmetic of fractions and floats, and so the laws above with those scalars;
 - the accuracy of floats, which specks are forgiven, that their inverses and factors stay sparse, and that a long chain of them stays a versor;
