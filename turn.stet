@@ -63,7 +63,6 @@ fn Multivector.as_direction(self) -> Multivector<S> fails TurnError | MotionErro
   if @is_zero() { fail :zero_vector }
   clean = @without_specks()
   if clean.terms.any(term => basis.grade(term.blade) != 1) { fail :not_a_vector }
-  proof terms.totals_are_coefficients(clean.terms)
   @grade(1)
 }
 
@@ -145,6 +144,7 @@ fn whole_turn(from: Multivector<Integer>, to: Multivector<Integer>) -> (Multivec
   spec added = lengths.value()
   turn = from.algebra.scalar(lengths).plus(product)
   proof if not is_rounded and a.has_grade(1) and b.has_grade(1) {
+    // The lemma asks the same of both vectors.
     from.stays_within()
     to.stays_within()
     dense.scalar_products_are_parts(metric, a, a)

@@ -42,7 +42,6 @@ pub proof fn directions_divide(factor: Int, x: Dense, y: Dense) {
   } by {
     prove x.scaled(factor).scaled(mine.value).matches(x.scaled(mine.value).scaled(factor))
     prove y.scaled(factor).scaled(theirs.value).matches(y.scaled(theirs.value).scaled(factor))
-    multiples_cancel(factor, x.scaled(mine.value), y.scaled(theirs.value))
   }
 }
 
@@ -56,9 +55,7 @@ pub proof fn one_is_a_turn(metric: Metric, whole: Blade, from: Dense, to: Dense)
   scalars_scale(metric, 1, scalar(1))
   one_moves_nothing(metric, from)
   prove to.scaled(1).matches(to)
-  prove every blade: Blade { scalar(1).keeps_grade_of(metric, blade) } by {
-    one_moves_nothing(metric, term(1, blade))
-  }
+  prove every blade: Blade { scalar(1).keeps_grade_of(metric, blade) }
 }
 
 proof fn one_moves_nothing(metric: Metric, x: Dense) {
@@ -81,10 +78,7 @@ proof fn vectors_square_to_scalars(metric: Metric, v: Dense) {
   vectors_change_grades_by_one(metric, v, v, 1)
   prove every blade: Blade { blade == 0 or square.at(blade) == 0 } by {
     prove (basis.grade(blade) == 0) == (blade == 0)
-    prove square.reversed().at(blade) == square.at(blade)
   }
-
-  prove square.matches(scalar(v.squared_norm(metric)))
 }
 
 proof fn vectors_are_versors(metric: Metric, whole: Blade, v: Dense) {
@@ -146,7 +140,6 @@ pub proof fn lengths_complete_a_turn(
 
   if turn.squared_norm(metric) == 0 { return }
   vectors_square_to_scalars(metric, a)
-  vectors_square_to_scalars(metric, b)
   turns_are_versors(metric, whole, a, b, lengths)
   prove turn.is_even() by { vectors_change_grades_by_one(metric, b, a, 1) }
   turns_exchange_their_vectors(metric, a, b, lengths)
@@ -177,6 +170,7 @@ proof fn turns_are_versors(metric: Metric, whole: Blade, a: Dense, b: Dense, len
     vectors_scale_norms(metric, halfway, a)
   }
 
+  // Both mirrors are versors, and so is their product.
   vectors_are_versors(metric, whole, a)
   vectors_are_versors(metric, whole, halfway)
   versors_multiply(metric, whole, halfway, a)
@@ -228,6 +222,7 @@ proof fn turns_exchange_their_vectors(metric: Metric, a: Dense, b: Dense, length
   }
 
   prove b.times(metric, turn) == right by {
+    // Here it's b that meets itself, as a did above.
     vectors_square_to_scalars(metric, b)
     differences_distribute(metric, b.times(metric, a), scalar(-lengths), b)
     products_associate(metric, b, b, a)
@@ -251,10 +246,6 @@ proof fn exchanges_arrive(metric: Metric, v: Dense, a: Dense, b: Dense, mine: In
     products_associate(metric, b, v, v.reversed())
     scalars_scale(metric, v.squared_norm(metric), b)
   }
-
-  multiples_point_along(v.around(metric, a), Factor { value: mine }, image, Factor {
-    value: theirs,
-  })
 }
 
 pub proof fn turns_reduce(
@@ -286,7 +277,6 @@ proof fn turns_divide(metric: Metric, whole: Blade, factor: Int, v: Dense, a: De
 
   (multiple, image) = (v.scaled(factor), b.scaled(v.squared_norm(metric)))
   versors_divide(metric, whole, factor, v)
-  prove every blade: Blade { v.at(blade) == 0 or multiple.at(blade) != 0 }
   prove multiple.around(metric, a) == v.around(metric, a).scaled(factor * factor) by {
     prove multiple.reversed().matches(v.reversed().scaled(factor))
     multiples_come_out(metric, factor, v, a)
