@@ -134,7 +134,7 @@ A float versor's *strength* is its largest coefficient with no null axis, square
 
 A translation along a diagonal of space is refused 1.7 times as far out. The errors were measured on points within a unit or two of the origin, relative to the answer's largest coefficient. A translation on a null axis is no boost, and has none of these limits.
 
-A boost that shrinks a vector's coordinates also costs it as many digits as they shrink by. So a turn from a nearly null vector is refused sooner, if applying it to that vector would leave no digit right. The turn from `cosh(a) u + sinh(a) v` to `u` is refused from an a of about 18, or 8.5 for F32, where rounding has all but made that vector null.
+A boost that shrinks a vector's coordinates also costs it as many digits as they shrink by. So a turn from a nearly null vector is refused sooner, if applying it to that vector would leave no digit right. That's when its strength times that shrinkage passes about 2e15, or 4e6 for F32, or less if the boost mixes many axes.
 
 ## How sure it is
 
