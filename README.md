@@ -99,7 +99,7 @@ With floats, a turn in space takes about 1 microsecond for its exponential, 2 fo
 `from.turn_to(to)` is the Versor that makes one vector point the way of another, whatever their lengths. It moves in their plane, the short way, and leaves alone whatever is at right angles to both. It may be a translation or a boost. Vectors that already point the same way give the Versor that moves nothing, even if they square to zero.
 
 ```stet
-turn = ahead.turn_to(target) catch :opposite { Versor.new(up.dual()) }  // a half turn, in space
+turn = ahead.turn_to(target) catch TurnError.opposite { Versor.new(up.dual()) }  // a half turn, in space
 ```
 
 | Failure | Why |

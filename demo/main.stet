@@ -1,6 +1,6 @@
 // A tour of the package: a rotation, an intersection, an inverse, factors, an animation and a turn.
 
-import multivector { Algebra, Versor }
+import multivector { Algebra, TurnError, Versor }
 import multivector/fraction { Fraction }
 
 fn rotate_in_space() {
@@ -76,7 +76,7 @@ fn aim() {
   (ahead, up) = (space.axis("x"), space.axis("z"))
   for target in [space.vector([3.0, 0.0, 4.0]), space.vector([-2.0, 0.0, 0.0])] {
     // Any half turn would face backward. This one keeps the camera upright.
-    turn = ahead.turn_to(target) catch :opposite { Versor.new(up.dual()) }
+    turn = ahead.turn_to(target) catch TurnError.opposite { Versor.new(up.dual()) }
     coordinates = ["x", "y", "z"].map(name => turn.apply(up).coefficient([name]).to_fixed(3))
     Console.print("aimed at {target}, the camera's top faces ({coordinates.join(", ")})")
   }
