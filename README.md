@@ -138,7 +138,7 @@ A boost that shrinks a vector's coordinates also costs it as many digits as they
 
 ## How sure it is
 
-"Integers" here means `Int` and `big.Integer`, in any signature of up to 64 axes. The proofs cover the calls that return an answer, so with `Int`, not those that fail with `Overflow`. They take the claims of Stet's own `std` and `big` as given. proved.stet has the laws, and each call has its own claims.
+"Integers" here means `Int` and `big.Integer`, in any signature of up to 64 axes. The proofs say what an answer is if you get one. That a call doesn't refuse without cause, as with `Overflow`, is only tested, except where a line below says so. The proofs take the claims of Stet's own `std` and `big` as given. proved.stet has the laws, and each call has its own claims.
 
 **Proved, for any scalars:**
 - `Algebra.new` succeeds just when it has at most 64 names, with none blank or repeated. The rule that gives products their signs then has the square that you declared for each name, and changes the sign when two axes are swapped.
@@ -149,9 +149,9 @@ A boost that shrinks a vector's coordinates also costs it as many digits as they
 - The axis that you ask for by name squares to what you declared, and swapping two axes changes the sign of their product.
 - The geometric and outer products are exactly associative.
 - The outer product of any number of dependent vectors is zero.
-- No answer is wrapped or rounded. Sums, multiples, quotients, every product, parts by grade, the changes of sign by grade, duals, `apply` and `factors.product` all give what arithmetic with no limit gives. `divided_by` gives none only for a remainder or a divisor of zero, and `apply` fails with `NotWhole` only if its answer isn't whole. That an `Overflow` has a real cause is only tested.
+- No answer is wrapped or rounded. Sums, multiples, quotients, every product, parts by grade, the changes of sign by grade, duals, `apply` and `factors.product` all give what arithmetic with no limit gives. `divided_by` gives none only for a remainder or a divisor of zero, and `apply` fails with `NotWhole` only if its answer isn't whole.
 - A versor keeps every grade and every scalar product, and so every length and angle. That goes for one from `then`, `inverse`, `blend` or `turn_to` too. That it's the reflection or rotation you meant, that `then` and `inverse` chain and undo it, and that every product of vectors with an inverse is accepted, are only tested.
-- A turn is a rotation, and applying it to its first vector gives a positive multiple of its second.
+- A turn is a rotation that takes its first vector to a positive multiple of its second. That multiple may not be whole, as from `x` to `3 x + 4 y`, and then `apply` fails with `NotWhole`.
 - If a value times its inverse is one, so is the inverse times the value.
 - An exponential is returned only for a value of grade two, or zero, whose series ends, and it's exactly that series' sum.
 
@@ -161,12 +161,17 @@ A boost that shrinks a vector's coordinates also costs it as many digits as they
 - A logarithm is returned only if its exponential is a multiple of the rotation.
 - With your own scalar type, a turn is returned only if it takes the first vector to the second.
 
-For scalars that say `is_exact`, it's proved that no inverse or factors get around those checks, and that they compare exactly. For a Versor's logarithm, that's proved with integers, as is its grade. They multiply by this package's own products, which are proved only for integers. With floats, they allow the error above, which for factors is relative to the value's largest term and for a strong boost's logarithm grows with its strength, and that's only tested.
+These checks use the package's own products, which are proved only for integers. For scalars that say `is_exact`, it's proved that every inverse and every set of factors has passed its check exactly. For integers, the same is proved of a Versor's logarithm, and that it has only grade two.
+
+With floats, the checks are only tested, and allow the promised error:
+- For an inverse, it's relative to the value's largest term times the inverse's. So the check is loose for a value that nearly has no inverse.
+- For factors, it's relative to the value's largest term. So they may leave out a turn beside a very long translation.
+- For a logarithm, it grows with a boost's strength.
 
 **Only tested:** everything else. That includes:
-- that an inverse or factors are found whenever they exist, and that the searches end;
+- that an inverse or factors are found whenever they exist, but for the misses named above and in NOTES.md, and that the searches end;
 - that exponentials and logarithms are found within the limits above, that a logarithm takes the shortest way, and that a refusal gives the right reason;
-- that a turn is found whenever there is one, stays in its plane and goes the short way, that a refusal gives the right reason, and that it arrives with fractions and floats;
+- that a turn is found within the limits above, stays in its plane and goes the short way, that a refusal gives the right reason, and that it arrives with fractions and floats;
 - that a blend acts as its two motions at its ends, and moves steadily;
 - the arithmetic of fractions and floats, and so the laws above with those scalars;
 - the accuracy of floats, which specks are forgiven, that their inverses and factors stay sparse, and that a long chain of them stays a versor;
