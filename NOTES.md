@@ -1,8 +1,7 @@
 # Notes
 
 ## Open questions
-- **Should a turn be given if it can't be blended?** Where u squares to one and v to minus one, `1 + 3 u^v` takes `4 u` to `-5 u + 3 v` in their plane. But no steady motion gets there, so it has no logarithm. A turn is to be ready to blend, so I refuse such a pair with `:no_turn`. A user's own scalars have no signs to tell it by, so they get that rotation.
-- **May a turn be refused before today's limit on strong boosts?** From a nearly null vector to a small one, rounding in `apply` can send the first vector backward, at a strength of about 2,000 with F32. I put rule 12 first, and refuse just the turns that would leave no digit of their first vector right.
+None.
 
 ## Rules that always hold
 1. Each axis squares to what I declared, and swapping two different axes changes the sign.
@@ -47,3 +46,4 @@
 - A rotation whose squared norm is negative fails as having no logarithm, even with exact scalars.
 - Two float vectors that both square to zero within their last few bits, and point the same way within the promised error, give the turn that moves nothing.
 - Two float vectors that count as opposite but for their null axes have no turn, though rounding may make their planes meet.
+- A turn is refused with `:no_turn` if no steady motion makes it, even where a rotation does, as from `4 u` to `-5 u + 3 v`, where u squares to one and v to minus one.
