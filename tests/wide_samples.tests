@@ -1,7 +1,7 @@
 // Algebras of up to 64 axes, and sparse values in them. These are drawn from a seed, since
 // generated numbers lean toward zero and would seldom reach the last axes.
 
-import multivector { Algebra, Square }
+import multivector { Algebra, Multivector, Square }
 import random
 import multivector/scalar { Scalar }
 
@@ -30,3 +30,16 @@ pub fn places(dimension: Int, count: Int, edit rng: random.Rng) -> List<Int> {
 }
 
 pub fn names_at(places: [Int]) -> List<Str> { places.map(place => names[place][..]) }
+
+pub fn euclidean<S: Scalar>(dimension: Size) -> Algebra<S> {
+  algebra<S>(List.filled(dimension, Square.one))
+}
+
+pub fn vector_of<S: Scalar>(space: Algebra<S>, coordinate: fn(Int) -> S) -> Multivector<S> {
+  space.vector(List.filled_by(space.dimension(), coordinate))
+}
+
+// A multiple of the plane of the axis at `place` and the next one.
+pub fn plane<S: Scalar>(space: Algebra<S>, amount: S, place: Int) -> Multivector<S> {
+  space.term(amount, names_at([place, place + 1]))
+}
