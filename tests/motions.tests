@@ -41,6 +41,11 @@ pub fn series<S: Scalar>(area: Multivector<S>, length: Int) -> Multivector<S> {
   total
 }
 
+// Reflects a vector by the schoolbook formula.
+pub fn reflected(vector: Multivector<F64>, mirror: Multivector<F64>) -> Multivector<F64> {
+  vector.minus(mirror.scaled(2.0 * vector.scalar_product(mirror) / mirror.scalar_product(mirror)))
+}
+
 pub fn largest(value: Multivector<F64>) -> F64 {
   value.components().map(part => part.coefficient.abs()).max() else 0.0
 }
@@ -78,7 +83,15 @@ pub fn rounds_to(value: Multivector<F64>, terms: [(F64, Str)]) -> Bool {
 }
 
 pub fn to_f32(value: Multivector<F64>) -> Multivector<F32> { converted(value, n => F32(n)) }
-pub fn to_f64(value: Multivector<F32>) -> Multivector<F64> { converted(value, n => F64(n)) }
+
+// These two serve a test that's written once for both sizes of float.
+pub fn to_f64<S: Scalar>(value: Multivector<S>) -> Multivector<F64> {
+  converted(value, n => S.float_to_f64(n))
+}
+
+pub fn rounded<S: Scalar>(value: Multivector<F64>) -> Multivector<S> {
+  converted(value, n => S.float_from_f64(n))
+}
 
 pub fn converted<S: Scalar, T: Scalar>(
   value: Multivector<S>,
