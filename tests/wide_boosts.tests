@@ -1,7 +1,11 @@
 // Boosts of floats in many axes, whose norms are what's left of hundreds of squares that cancel.
 
 import multivector { Multivector, Square, Versor }
-import ./motions { error, promised_f32_error, sum, to_f32, to_f64 }
+import random
+import multivector/scalar { Scalar }
+import ./motions {
+  error, largest, promised_error, promised_f32_error, rounded, sum, to_f32, to_f64,
+}
 import ./wide_samples { vector_of }
 
 // Both are 1 on the axes that square to one, and `speed` on as many that square to minus one, but
@@ -26,4 +30,47 @@ test "a weaker one leaves alone what's at right angles to it" {
   for boost in [Versor.new(p.times(m)), Versor.new(m).then(Versor.new(p))] {
     expect error(to_f64(boost.apply(to_f32(across))), across) <= promised_f32_error
   }
+}
+
+// The limit on a boost's strength is one over the promised error.
+fn expect_limit<S: Scalar>(seed: u64, allowed: F64, epsilon: F64) {
+  var rng = random.new(seed)
+  half = 2 + rng.below(31)
+  gap = allowed.sqrt() / F64(half) * F64(10.0).pow(2.0 * rng.float() - 1.0)
+  (first, second) = crossed_mirrors(half, 1.0 - gap)
+  (m, p) = (rounded<S>(first), rounded<S>(second.scaled(1.0 + rng.float())))
+
+  // The mirrors' own squares give the norm with far less cancelling.
+  (wide_m, wide_p) = (to_f64(m), to_f64(p))
+  norm = wide_m.scalar_product(wide_m) * wide_p.scalar_product(wide_p)
+  share_of_limit = largest(wide_p.times(wide_m)).powi(2) / norm * allowed
+  if share_of_limit > 1.01 {
+    expect Versor.new(m).then(Versor.new(p)) fails :not_invertible
+  } else if share_of_limit < 0.4 {
+    boost = Versor.new(m).then(Versor.new(p))
+    point = first.algebra.axis("e0")
+    expected = motions.reflected(motions.reflected(point, wide_m), wide_p)
+
+    // A boost loses as many digits as its strength has, and a few more for its many terms.
+    lost = epsilon * share_of_limit / allowed * F64(half * half)
+    expect error(to_f64(boost.apply(rounded<S>(point))), expected) <= max(allowed, 8.0 * lost)
+  }
+}
+
+test "in any number of axes, a 32-bit boost is refused past the limit" (seed: u64) {
+  expect_limit<F32>(seed, promised_f32_error, F64(F32.epsilon()))
+}
+
+test "in any number of axes, a 64-bit boost is refused past the limit" (seed: u64) {
+  expect_limit<F64>(seed, promised_error, F64.epsilon())
+}
+
+test "a 32-bit boost is judged by the coefficients that it's given" (seed: u64) {
+  var rng = random.new(seed)
+  half = 2 + rng.below(8)
+  (m, p) = crossed_mirrors(half, 1.0 - (0.0098 + 0.0004 * rng.float()) / F64(half))
+  boost = to_f32(p.times(m).scaled(1.0 + rng.float()))
+  wide = to_f64(boost)
+  strength = largest(wide).powi(2) / wide.scalar_product(wide.reversed())
+  if strength > 10_001.0 { expect Versor.new(boost) fails :not_invertible }
 }
