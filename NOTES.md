@@ -17,6 +17,7 @@ None.
 11. A blend acts as its first motion at 0 and its second at 1. It fails, whatever t is, where the logarithm between them does.
 12. A turn that I'm given takes my first vector to a positive multiple of my second: exactly with exact scalars, and within the promised error with floats, but for the strong boosts of rule 6.
 13. A turn moves in the plane of its two vectors, the short way, and leaves alone whatever is at right angles to both. Vectors that point the same way give the turn that moves nothing, and opposite ones have a failure of their own.
+14. With either size of float, a rotation whose axes all square to one can be inverted, applied and factored, so long as the answer fits. An inverse doesn't fit if it's too near zero for a float to keep the promised error.
 
 ## Other rules
 - "A pure product of vectors" means both kinds: the outer one (a blade) and the geometric one. The package tests for each and factors each.

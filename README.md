@@ -164,7 +164,7 @@ A boost that shrinks a vector's coordinates also costs it as many digits as they
 These checks use the package's own products, which are proved only for integers. For scalars that say `is_exact`, it's proved that every inverse and every set of factors has passed its check exactly. For integers, the same is proved of a Versor's logarithm, and that it has only grade two.
 
 With floats, the checks are only tested, and allow the promised error:
-- For an inverse, it's relative to the value's largest term times the inverse's. So the check is loose for a value that nearly has no inverse.
+- For an inverse, it's relative to the value's largest term times the inverse's, and with many terms it also allows the last few bits of their sum. So the check is loose for a value that nearly has no inverse.
 - For factors, it's relative to the value's largest term. So they may leave out a turn beside a very long translation.
 - For a logarithm, it grows with a boost's strength.
 

@@ -165,7 +165,10 @@ fn Multivector.is_rounding_error(self, other: Multivector<S>, error: Multivector
       if product.is_larger(scale) { scale = product }
     }
 
-    if not error.up_to_null_axes(count).is_negligible(scale) { return false }
+    part = error.up_to_null_axes(count)
+    if not (part.is_negligible(scale) or @is_noise_of_long_sums(other, part, scale)) {
+      return false
+    }
   }
 
   true

@@ -55,7 +55,7 @@ fn Multivector.is_past_ten_revolutions(self) -> Bool fails S.Failure {
 
 // A speck beside a large angle may be more than a speck of the answer, and then it's kept.
 fn Multivector.without_scattered_specks(self) -> Multivector<S> fails S.Failure {
-  if basis.grade(@used_axes()) <= few_axes { return self }
+  if not @uses_many_axes() { return self }
   clean = @without_specks()
   magnified = @minus(clean).scaled(S.float_from_f64(@largest_angle()))
   if @dwarfs(magnified) { clean } else { self }

@@ -42,7 +42,25 @@ fn Multivector.without_scalar(self) -> Multivector<S> { @select(grade => grade >
 fn Multivector.inverse_by_reversal(self) -> Multivector<S>? fails S.Failure {
   cofactor = @reduced().reversed()
   product = @times_without_noise(cofactor)
-  if product.without_scalar().is_zero() { cofactor.divided_by(product.scalar_part()) } else { none }
+
+  // That overflows for a value near the largest float, whose inverse may still fit.
+  if not S.is_exact and not product.is_finite() and @largest().is_larger(S.one()) {
+    return (try @reduced().inverse_by_reversal()).divided_by(@largest())
+  }
+
+  if product.without_scalar().is_zero() { return cofactor.divided_by(product.scalar_part()) }
+
+  // A rotation with specks comes close, and elimination could take a pass for each of its terms.
+  if not (@has_many_floats() and product.is_nearly_a_scalar()) { return none }
+  polished = @polish_inverse(try cofactor.divided_by(product.scalar_part()))
+  if @undoes(polished) { polished } else { none }
+}
+
+// Whether the other terms of a value of floats add up to so little that each step of
+// `polish_inverse` more than halves them.
+fn Multivector.is_nearly_a_scalar(self) -> Bool {
+  rest = @without_scalar().terms.sum(term => S.float_to_f64(term.coefficient).abs())
+  rest <= S.float_to_f64(@scalar_part()).abs() / 16.0
 }
 
 // Terms with a null axis have no say in whether there's an inverse, so this inverts the rest, and

@@ -8,7 +8,7 @@ part of multivector
 fn Multivector.times_without_noise(self, other: Multivector<S>) -> Multivector<S> fails S.Failure {
   claim if succeeds and S.is_integer { result.is_product(:geometric, self, other) }
 
-  product = @times(other)
+  product = @times_precisely(other)
   if S.is_exact { return product }
 
   var scales = product.largest_by_null_axes()
@@ -49,4 +49,35 @@ fn is_noise<S: Scalar>(amount: S, scale: S) -> Bool fails S.Failure {
   var sixty_four = S.one()
   for _ in 0..6 { sixty_four = sixty_four.plus(sixty_four) }
   scale.plus(amount.divided_by(sixty_four).0) == scale
+}
+
+// Whether `error` is only noise in this value's product with its reverse or its inverse, where no
+// pair of terms gives more than `scale`. Their sums can be far larger, and the scalar part's is the
+// largest.
+fn Multivector.is_noise_of_long_sums(
+  self,
+  other: Multivector<S>,
+  error: Multivector<S>,
+  scale: S,
+) -> Bool fails S.Failure {
+  claim if succeeds and S.is_integer { not result }
+
+  if S.is_exact or S.is_integer or @terms.size <= few_terms { return false }
+  pairs = @up_to_null_axes(0).reduced().gross_product_at(0, other.up_to_null_axes(0).reduced())
+  error.terms.all(term => is_noise(term.coefficient, scale.times(pairs)))
+}
+
+// What one coefficient of the geometric product would come to, but for its sign, if nothing in its
+// sum cancelled.
+fn Multivector.gross_product_at(self, blade: Blade, other: Multivector<S>) -> S fails S.Failure {
+  var gross = S.zero()
+  for term in @terms {
+    partner = term.blade ^ blade
+    if term.blade & partner & @algebra.metric.null != 0 { continue }
+    amount = term.coefficient.times(other.at(partner))
+    (sum, difference) = (gross.plus(amount), gross.minus(amount))
+    gross = if difference.is_larger(sum) { difference } else { sum }
+  }
+
+  gross
 }

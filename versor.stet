@@ -93,6 +93,7 @@ pub fn Versor.apply(self, target: Multivector<S>) -> Multivector<S> fails NotWho
     }
   }
 
+  if @value.has_many_floats() { return @apply_precisely(target) }
   half = if @is_reflection() { @value.times(target.involuted()) } else { @value.times(target) }
 
   // Any other grade would only be rounding error.
@@ -133,7 +134,7 @@ pub fn Versor.then(self, next: Versor<S>) -> Versor<S> fails VersorError | S.Fai
     dense.versors_reduce(@value.metric(), @value.whole(), product, result.value.exact())
   }
 
-  Versor.from_reduced(next.value.times(@value).without_drift().reduced_as_versor())
+  Versor.from_reduced(next.value.times_precisely(@value).without_drift().reduced_as_versor())
 }
 
 // Returns the versor that undoes this one.
@@ -161,7 +162,12 @@ fn Versor.from_reduced(take value: Multivector<S>) -> Versor<S> fails VersorErro
   }
 
   reverse = value.reversed()
-  squared_norm = value.scalar_product(reverse)
+  squared_norm = if value.has_many_floats() {
+    S.float_from_f64(precise_squared_norm(value.widened()))
+  } else {
+    value.scalar_product(reverse)
+  }
+
   if value.is_lost_in_product(reverse, squared_norm) { fail :not_invertible }
   Versor { value, reverse, squared_norm }
 }
@@ -234,7 +240,7 @@ fn Multivector.acts_like_a_product_of_vectors(self) -> Bool fails S.Failure {
   }
 
   reverse = @reversed()
-  if not @is_rounding_error(reverse, @times(reverse).without_scalar()) { return false }
+  if not @is_rounding_error(reverse, @times_precisely(reverse).without_scalar()) { return false }
   basis.axes_in(@algebra.whole()).all(axis => @takes_to_a_vector(axis, reverse))
 }
 
@@ -246,6 +252,6 @@ fn Multivector.takes_to_a_vector(self, axis: Blade, reverse: Multivector<S>) -> 
     @exact().around(@metric(), dense.term(1, axis)).has_grade(1)
   }
 
-  moved = @times(@algebra.unit(axis)).times(reverse)
+  moved = @times(@algebra.unit(axis)).times_precisely(reverse)
   @is_rounding_error(reverse, moved.select(grade => grade != 1))
 }

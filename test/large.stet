@@ -13,6 +13,11 @@ fn mixed_algebra<S: Scalar>(dimension: Size) -> Algebra<S> {
   Algebra<S>.new(List.filled_by(dimension, index => (names[index][..], square_of(index))))
 }
 
+fn euclidean_algebra<S: Scalar>(dimension: Size) -> Algebra<S> {
+  names = List.filled_by(dimension, index => "e{index}")
+  Algebra<S>.euclidean(names.map(name => name[..]))
+}
+
 fn square_of(index: Int) -> Square {
   if index == 0 { :zero } else if index % 3 == 0 { :minus_one } else { :one }
 }
@@ -96,11 +101,24 @@ fn turns_a_wide_blade(edit rng: random.Rng) -> Bool {
 
 // The coordinates spread over the whole range of floats.
 fn turns_between_wide_vectors(edit rng: random.Rng) -> Bool {
-  names = List.filled_by(64, index => "e{index}")
-  space = Algebra<F64>.euclidean(names.map(name => name[..]))
+  space = euclidean_algebra<F64>(64)
   from = draw_vector(space, () => (rng.float() - 0.5).ldexp(rng.below(2090) - 1070))
   to = draw_vector(space, () => rng.float() - 0.5)
   is_close(from.turn_to(to).apply(with_unit_length(from)), with_unit_length(to))
+}
+
+// It has 4,096 terms.
+fn rotates_in_twelve_planes() -> Bool {
+  space = euclidean_algebra<F32>(24)
+  var rotation = space.one()
+  for pair in space.axes().chunks(2) {
+    rotation = rotation.times(space.one().plus(space.term(0.9, pair.map(axis => axis.name[..]))))
+  }
+
+  F64(rotation.apply(space.axis("e0")).coefficient(["e1"])).is_near(-1.8 / 1.81, 1e-6)
+    and rotation.inverse() is some(inverse)
+    and (F64(inverse.scalar_part()) * F64(1.81).powi(12)).is_near(1.0, 1e-5)
+    and rotation.is_product_of_vectors()
 }
 
 fn with_unit_length(vector: Multivector<F64>) -> Multivector<F64> {
@@ -126,4 +144,5 @@ fn main() {
   confirm("turning by a full area", () => turns_a_full_area(edit rng))
   confirm("turning by a wide blade", () => turns_a_wide_blade(edit rng))
   confirm("turning between wide vectors", () => turns_between_wide_vectors(edit rng))
+  confirm("rotating in twelve planes", () => rotates_in_twelve_planes())
 }

@@ -1,0 +1,43 @@
+// Floats with many terms. Each coefficient of their product is a long sum, whose rounding can pass
+// the promised error. So the sums that decide an answer are worked out in `Precise`.
+
+part of multivector
+
+// A versor in a few axes has no more than this.
+const few_terms = 32
+
+fn Multivector.has_many_floats(self) -> Bool {
+  S.is_float and not S.is_integer and @terms.size > few_terms and @uses_many_axes()
+}
+
+fn Multivector.uses_many_axes(self) -> Bool { basis.grade(@used_axes()) > few_axes }
+
+// The geometric product, with each long sum of floats rounded only once.
+fn Multivector.times_precisely(self, other: Multivector<S>) -> Multivector<S> fails S.Failure {
+  claim if succeeds and S.is_integer { result.is_product(:geometric, self, other) }
+
+  if not (@has_many_floats() and other.has_many_floats()) { return @times(other) }
+  @algebra.narrowed(@widened().times(other.widened()))
+}
+
+// The scalar part of a value times its reverse.
+fn precise_squared_norm(value: Multivector<Precise>) -> F64 {
+  var sum = Precise(0.0)
+  for term in value.up_to_null_axes(0).terms {
+    square = term.coefficient.times(term.coefficient)
+    sum = sum.plus(square.negated_if(basis.is_odd(term.blade & value.algebra.metric.negative)))
+  }
+
+  sum.high
+}
+
+fn Versor.apply_precisely(self, target: Multivector<S>) -> Multivector<S> {
+  (wide, grades) = (target.widened(), target.grades())
+  half = @value.widened().times(if @is_reflection() { wide.involuted() } else { wide })
+
+  // The inner product has every pair of terms that makes a vector, and skips most of the others.
+  product: Product = if grades == [1] { :inner } else { :geometric }
+  moved = half.multiply(product, @reverse.widened()).select(grade => grades.has(grade))
+  squared_norm = Precise(S.float_to_f64(@squared_norm))
+  @value.algebra.narrowed(moved.divided_by(squared_norm) else panic("a versor's norm isn't zero"))
+}
