@@ -132,6 +132,8 @@ A float versor's *strength* is its largest coefficient with no null axis, square
 | Any boost is refused from a strength of | 1e10 | 1e4 |
 | The exponential of `a u^v` is refused once a is over | 12.2 | 5.29 |
 
+That limit holds in any number of axes. A boost with hundreds of large terms loses more digits, as if its strength counted the squares of them all. So it's also refused once the last bits of those squares could add up to its norm, which with F32 can be a little sooner.
+
 A translation along a diagonal of space is refused 1.7 times as far out. The errors were measured on points within a unit or two of the origin, relative to the answer's largest coefficient. A translation on a null axis is no boost, and has none of these limits.
 
 A boost that shrinks a vector's coordinates also costs it as many digits as they shrink by. So a turn from a nearly null vector is refused sooner, if applying it to that vector would leave no digit right. That's when its strength times that shrinkage passes about 2e15, or 4e6 for F32, or less if the boost mixes many axes.

@@ -178,6 +178,7 @@ fn Multivector.is_rounding_error(self, other: Multivector<S>, error: Multivector
 // `amount`.
 fn Multivector.is_lost_in_product(self, other: Multivector<S>, amount: S) -> Bool fails S.Failure {
   amount.is_negligible(@up_to_null_axes(0).largest().times(other.up_to_null_axes(0).largest()))
+    or (@has_many_floats() and @is_lost_in_last_bits(other, amount))
 }
 
 // What this value may have been before rounding, if all its grades are meant to be of one `kind`.

@@ -68,6 +68,7 @@ fn Multivector.is_nearly_a_scalar(self) -> Bool {
 // null axes in its terms until none can be left.
 fn Multivector.inverse_by_elimination(self) -> Multivector<S>? fails S.Failure {
   body = @up_to_null_axes(0)
+  if body.has_many_floats() and body.reduced().cancels_its_reverse() { return none }
   multiple = try body.reduced().find_scalar_multiple()
   unscaled = try multiple.cofactor.divided_by(multiple.product.scalar_part())
   var inverse = body.polish_inverse(try unscaled.divided_by(body.common_factor()))
@@ -77,6 +78,12 @@ fn Multivector.inverse_by_elimination(self) -> Multivector<S>? fails S.Failure {
 
   // Those steps magnify rounding again.
   if S.is_exact or body.terms.size == @terms.size { inverse } else { @polish_inverse(inverse) }
+}
+
+// A boost that's past the limit does, and elimination would go on for minutes with its rounding.
+fn Multivector.cancels_its_reverse(self) -> Bool fails S.Failure {
+  reverse = @reversed()
+  @is_rounding_error(reverse, @times_precisely(reverse))
 }
 
 // Restores the digits that floats lose in elimination, by Newton's method while it halves the

@@ -60,6 +60,7 @@ pub trait Scalar: Owned + Copy + Equal + Shown {
   // no `self`, so they can't clash with a method that a user's type already has.
   is_known_negative(_value: Self) -> Bool uses nothing { false }
   const is_float: Bool = false
+  const float_epsilon: F64 = 0.0
   float_to_f64(_value: Self) -> F64 uses nothing { panic("it isn't a float") }
   float_from_f64(_value: F64) -> Self uses nothing { panic("it isn't a float") }
 
@@ -159,6 +160,7 @@ const f32_tolerance: F32 = 1e-4
 
 F64 is Scalar {
   is_float = true
+  float_epsilon = F64.epsilon()
   fn float_to_f64(value: F64) -> F64 { value }
   fn float_from_f64(value: F64) -> F64 { value }
 
@@ -178,6 +180,7 @@ F64 is Scalar {
 
 F32 is Scalar {
   is_float = true
+  float_epsilon = F64(F32.epsilon())
   fn float_to_f64(value: F32) -> F64 { F64(value) }
   fn float_from_f64(value: F64) -> F32 { F32(value) }
 

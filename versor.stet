@@ -75,7 +75,10 @@ pub fn Versor.new(value: Multivector<S>) -> Versor<S> fails VersorError | S.Fail
   if not value.is_finite() { fail :not_a_versor }
   for reading in value.readings(parity) {
     reduced = reading.reduced_as_versor()
-    if reduced.acts_like_a_product_of_vectors() { return Versor.from_reduced(reduced) }
+    if not reduced.acts_like_a_product_of_vectors() { continue }
+    versor = Versor.from_reduced(reduced)
+    if versor.is_near_the_limit() and reading.is_past_the_limit() { fail :not_invertible }
+    return versor
   }
 
   fail :not_a_versor
@@ -134,7 +137,16 @@ pub fn Versor.then(self, next: Versor<S>) -> Versor<S> fails VersorError | S.Fai
     dense.versors_reduce(@value.metric(), @value.whole(), product, result.value.exact())
   }
 
-  Versor.from_reduced(next.value.times_precisely(@value).without_drift().reduced_as_versor())
+  joined = next.value.times_precisely(@value)
+  chain = Versor.from_reduced(joined.without_drift().reduced_as_versor())
+
+  // The links' norms multiply to the chain's, with nothing to cancel.
+  if chain.is_near_the_limit()
+      and joined.is_lost_in_product(joined, @squared_norm.times(next.squared_norm)) {
+    fail :not_invertible
+  }
+
+  chain
 }
 
 // Returns the versor that undoes this one.
@@ -170,6 +182,18 @@ fn Versor.from_reduced(take value: Multivector<S>) -> Versor<S> fails VersorErro
 
   if value.is_lost_in_product(reverse, squared_norm) { fail :not_invertible }
   Versor { value, reverse, squared_norm }
+}
+
+// Whether this is a boost of floats so strong that rounding its terms may have brought it within
+// the limit.
+fn Versor.is_near_the_limit(self) -> Bool {
+  S.is_float and @squared_norm.is_negligible(S.float_from_f64(100.0))
+}
+
+// Judges the strength of a versor of floats without rounding it.
+fn Multivector.is_past_the_limit(self) -> Bool {
+  squared_norm = precise_squared_norm(@up_to_null_axes(0).widened().reduced())
+  S.float_from_f64(squared_norm).is_negligible(S.one())
 }
 
 // Like `reduced`, but with floats it's the terms with no null axis that are brought near one. They

@@ -21,6 +21,7 @@ test "a 32-bit boost that's far past the limit is refused in 44 axes" {
   (m, p) = (to_f32(first), to_f32(second))
   expect p.times(m).apply(sum(m.algebra, [(1.0, "e0"), (-1.0, "e2")])) fails :not_invertible
   expect Versor.new(m).then(Versor.new(p)) fails :not_invertible
+  expect p.times(m).inverse() is none
 }
 
 test "a weaker one leaves alone what's at right angles to it" {
