@@ -1,3 +1,4 @@
+import ./motions { error, mixed, promised_f32_error, sum, to_f64 }
 import ./samples { Signature }
 
 test "any floats at all get an answer, and what's returned is finite" (
@@ -51,4 +52,14 @@ test "an infinity or a NaN has no inverse or factors, and isn't a versor" {
     plane.vector([each(F64.infinity(), -F64.infinity(), F64.infinity() * 0.0), each(0.0, 1.0)])
   expect value.inverse() is none and not value.is_blade() and not value.is_product_of_vectors()
   expect value.apply(plane.one()) fails :not_a_versor
+}
+
+test "a vector near the largest float is turned" {
+  space = mixed<F64>()
+  moved = sum(space, [(1.0, ""), (1.0, "x y")]).apply(sum(space, [(1e308, "x"), (1e308, "y")]))
+  expect moved == sum(space, [(1e308, "x"), (-1e308, "y")])
+
+  long = sum(mixed<F32>(), [(2e38, "x")])
+  turned = long.turn_to(long.algebra.axis("y")).apply(long)
+  expect error(to_f64(turned), sum(space, [(2e38, "y")])) <= promised_f32_error
 }
