@@ -1,5 +1,9 @@
-import ./motions { error, mixed, promised_f32_error, sum, to_f64 }
+import multivector { Square, Versor }
+import random
+import multivector/scalar { Scalar }
+import ./motions { error, largest, mixed, promised_error, promised_f32_error, rounded, sum, to_f64 }
 import ./samples { Signature }
+import ./wide_samples
 
 test "any floats at all get an answer, and what's returned is finite" (
   signature: Signature,
@@ -62,4 +66,45 @@ test "a vector near the largest float is turned" {
   long = sum(mixed<F32>(), [(2e38, "x")])
   turned = long.turn_to(long.algebra.axis("y")).apply(long)
   expect error(to_f64(turned), sum(space, [(2e38, "y")])) <= promised_f32_error
+}
+
+// Scales a drawn target until it or its image nearly reaches `top`.
+fn expect_large_image<S: Scalar>(seed: u64, top: F64, allowed: F64) {
+  var rng = random.new(seed), squares = List.filled(3 + rng.below(6), Square.one)
+  squares[0] = Square.all[rng.below(3)]
+  space = wide_samples.algebra<F64>(squares)
+  var vectors = List.filled_by(1 + rng.below(2), _ => samples.draw_vector(space, edit rng))
+  target = samples.outer_product(space, vectors)
+  var versor = Versor.new(rounded<S>(space.one()))
+  for _ in 0..=rng.below(4) {
+    mirror = motions.draw_mirror(space, 1.0, edit rng)
+    versor = versor.then(Versor.new(rounded<S>(mirror)))
+    vectors = vectors.map(vector => motions.reflected(vector, mirror))
+  }
+
+  image = samples.outer_product(space, vectors)
+  size = 1.001 * max(largest(target), largest(image))
+  moved = versor.apply(rounded<S>(target.scaled(1.0 / size).scaled(top)))
+  expect samples.is_close(to_f64(moved), image.scaled(1.0 / size).scaled(top), allowed * top)
+}
+
+test "any image that fits is returned" (seed: u64) {
+  expect_large_image<F64>(seed, F64.max_value(), promised_error)
+  expect_large_image<F32>(seed, F64(F32.max_value()), promised_f32_error)
+}
+
+test "the largest float of all is left alone by a turn at right angles to it" {
+  space = mixed<F64>()
+  long = sum(space, [(F64.max_value(), "z")])
+  turn = sum(space, [(1.0, ""), (F64(each(1..40)) / 37.0, "x y"), (0.3, "x u")])
+  expect error(turn.apply(long), long) <= promised_error
+}
+
+test "only what doesn't fit is infinite, and a small coordinate beside it is kept" {
+  space = mixed<F64>()
+  target = sum(space, [(1.7e308, "x"), (1.7e308, "y"), (1e-300, "z")])
+  moved = sum(space, [(1.0, ""), (0.5, "x y")]).apply(target)
+  expect moved.coefficient(["x"]) == F64.infinity()
+  expect moved.coefficient(["y"]).is_near(-3.4e307, 1e297)
+  expect moved.coefficient(["z"]).is_near(1e-300, 1e-310)
 }
