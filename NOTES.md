@@ -48,3 +48,4 @@ None.
 - Two float vectors that both square to zero within their last few bits, and point the same way within the promised error, give the turn that moves nothing.
 - Two float vectors that count as opposite but for their null axes have no turn, though rounding may make their planes meet.
 - A turn is refused with `:no_turn` if no steady motion makes it, even where a rotation does, as from `4 u` to `-5 u + 3 v`, where u squares to one and v to minus one.
+- With floats, `apply` gives an infinity just for a coefficient that doesn't fit, and doesn't fail.
