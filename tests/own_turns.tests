@@ -5,9 +5,9 @@ import multivector/scalar { Scalar }
 import ./modular { Mod5 }
 import ./samples { Coordinates, Signature }
 
-data Rounded { value: F64 }
+pub data Rounded { value: F64 }
 
-Rounded is Scalar {
+pub Rounded is Scalar {
   fn zero() -> Rounded { Rounded { value: 0.0 } }
   fn one() -> Rounded { Rounded { value: 1.0 } }
   fn plus(self, other: Rounded) -> Rounded { Rounded { value: @value + other.value } }

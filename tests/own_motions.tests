@@ -1,0 +1,46 @@
+// Exponentials, logarithms and blends with a user's own scalars that round.
+
+import multivector { Multivector, Versor }
+import ./motions { converted, error, error_of_multiple, mixed, promised_error, sum }
+import ./own_turns { Rounded }
+
+fn own(value: Multivector<F64>) -> Multivector<Rounded> {
+  converted(value, number => Rounded { value: number })
+}
+
+fn plain(value: Multivector<Rounded>) -> Multivector<F64> {
+  converted(value, number => number.value)
+}
+
+fn floats(terms: [(F64, Str)]) -> Multivector<F64> { sum(mixed<F64>(), terms) }
+
+fn halfway(first: Multivector<F64>, second: Multivector<F64>) -> Multivector<F64> {
+  plain(Versor.new(own(first)).blend(Versor.new(own(second)), Rounded { value: 0.5 }).value)
+}
+
+test "a conformal translation has an exponential, a logarithm and a blend" {
+  area = floats([(0.3, "x"), (0.1, "y")]).outer(floats([(1.0, "u"), (1.0, "v")]))
+  one = area.algebra.one()
+  expect plain(own(area).exponential()) == one.plus(area)
+  expect error(plain(own(one.plus(area)).logarithm()), area) <= promised_error
+  expect error_of_multiple(halfway(one, one.plus(area)), one.plus(area.scaled(0.5)))
+    <= promised_error
+}
+
+test "a rotation blends with itself" {
+  rotation = floats([(1.0, ""), (0.1, "x y"), (0.1, "x z"), (0.1, "y z")])
+  expect error_of_multiple(halfway(rotation, rotation), rotation) <= promised_error
+}
+
+test "a turn by an angle isn't exact, however small it is" {
+  area = floats([(each(0.5, 1e-6, 1e-20), "x y")])
+  one = area.algebra.one()
+  expect own(area).exponential() fails :not_exact
+  expect own(one.plus(area)).logarithm() fails :not_exact
+  expect halfway(one, one.plus(area)) fails :not_exact
+}
+
+test "a translation doesn't hide a small turn" {
+  area = floats([(0.3, "x u"), (0.3, "x v"), (1e-6, each("x y", "y z"))])
+  expect own(area).exponential() fails :not_exact
+}
