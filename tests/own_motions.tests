@@ -1,6 +1,7 @@
 // Exponentials, logarithms and blends with a user's own scalars that round.
 
 import multivector { Multivector, Versor }
+import random
 import ./motions { converted, error, error_of_multiple, mixed, promised_error, sum }
 import ./own_turns { Rounded }
 
@@ -43,4 +44,31 @@ test "a turn by an angle isn't exact, however small it is" {
 test "a translation doesn't hide a small turn" {
   area = floats([(0.3, "x u"), (0.3, "x v"), (1e-6, each("x y", "y z"))])
   expect own(area).exponential() fails :not_exact
+}
+
+fn draw_direction(edit rng: random.Rng) -> Multivector<F64> {
+  floats(["x", "y", "z"].map(axis => (rng.float() - 0.5, axis)))
+}
+
+test "any translation's series ends, whatever rounding went into it" (seed: u64) {
+  var rng = random.new(seed)
+  null = each(floats([(1.0, "u"), (1.0, "v")]), floats([(1.0, "w")]))
+  length = F64(10.0).powi(rng.below(6) - 3)
+  area = draw_direction(edit rng).outer(null).scaled(length)
+  rotor = draw_direction(edit rng).times(draw_direction(edit rng))
+  one = area.algebra.one()
+
+  // Multiplying out leaves specks.
+  inverse = rotor.inverse() else panic("a rotation has an inverse")
+  turned = rotor.apply(area)
+  exponential = own(rotor.times(area).times(inverse)).exponential()
+  expect error(plain(exponential), one.plus(turned)) <= promised_error
+  logarithm = own(rotor.times(one.plus(area)).times(inverse)).logarithm()
+  expect error(plain(logarithm), turned) <= promised_error
+
+  pose = one.plus(draw_direction(edit rng).outer(null)).times(rotor)
+  moved = one.plus(area).times(pose).scaled(rng.float() - 1.5)
+  expected = one.plus(area.scaled(0.5)).times(pose)
+  expect error_of_multiple(halfway(pose, moved), expected) <= promised_error
+  expect error_of_multiple(halfway(pose, pose.scaled(0.7)), pose) <= promised_error
 }
