@@ -49,3 +49,5 @@ None.
 - Two float vectors that count as opposite but for their null axes have no turn, though rounding may make their planes meet.
 - A turn is refused with `:no_turn` if no steady motion makes it, even where a rotation does, as from `4 u` to `-5 u + 3 v`, where u squares to one and v to minus one.
 - With floats, `apply` gives an infinity just for a coefficient that doesn't fit, and doesn't fail.
+- With a user's scalars that round, a chain or a series drops each term whose sum cancels to its last few bits. So a conformal translation that's millions long, and too strong to apply, can hide a turn in an exponential.
+- With those scalars, an exponential or a logarithm keeps a value's specks if its series ends with them, and otherwise drops them. If the specks are its only motion, they're kept.

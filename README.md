@@ -90,7 +90,7 @@ Any other fails with `:logarithm_not_found`.
 
 **Exact scalars** get an exponential if its series ends, as a translation's does, and a logarithm if the rotation is a multiple of such an exponential. There's no limit on their axes.
 
-**Your own scalar type** needs no change, and gets what exact scalars do, even if it rounds. So a turn by an angle fails with `:not_exact`. So does a series that would divide by zero, such as one with a fifth power modulo five, and so does `u^v`, since the package can't tell your numbers' signs.
+**Your own scalar type** needs no change, and gets what exact scalars do, even if it rounds, so long as it then gives `is_larger` and `is_negligible`. So a turn by an angle fails with `:not_exact`, however small it is, unless it's only a speck beside a translation. So does a series that would divide by zero, such as one with a fifth power modulo five, and so does `u^v`, since the package can't tell your numbers' signs.
 
 With floats, a turn in space takes about 1 microsecond for its exponential, 2 for a Versor's logarithm and 4 for a blend. A screw takes about 25, 90 and 120, also among 64 axes, and a blend in six full axes takes a millisecond. For many frames, take the logarithm once and scale it. An exponential that mixes 12 axes takes 0.2 s, and each further axis about four times as long, though a blade in all 64 takes 0.2 s.
 

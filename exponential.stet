@@ -43,8 +43,20 @@ pub fn Multivector.exponential(self) -> Multivector<S>
   }
 
   if S.is_float { return @grade(2).float_exponential() }
-  (multiple, divisor) = @grade(2).exact_exponential()
+  (multiple, divisor) = @grade(2).without_endless_specks().exact_exponential()
   multiple.divided_by(divisor) else fail NotWhole {}
+}
+
+// With a user's scalars that round, a speck beside a translation can keep its series from ending,
+// and then the specks are dropped. With no other motion beside them, they're a very small turn.
+fn Multivector.without_endless_specks(take self) -> Multivector<S> fails S.Failure {
+  claim if succeeds and S.is_integer { identical(result, self) }
+
+  if S.is_exact or S.is_integer { return self }
+  clean = @without_specks()
+  if clean.terms.size == @terms.size or clean.without_scalar().is_zero() { return self }
+  _ = @without_scalar().powers() catch MotionError(_) { return clean }
+  self
 }
 
 // Returns a multiple of the exponential and what to divide it by, so integers need no fractions.
@@ -92,7 +104,9 @@ fn Multivector.powers(self) -> List<Multivector<S>> fails MotionError | S.Failur
     }
 
     if power.scalar_part() != S.zero() or powers.size == most { fail :not_exact }
-    next = power.times(self)
+
+    // A later power also has the rounding of the sums that cancelled in the earlier ones.
+    next = power.times(self).without_cancelled(power, self, is_lenient: not powers.is_empty())
     powers.push(power)
     power = next
   }

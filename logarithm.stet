@@ -21,7 +21,7 @@ pub fn Versor.logarithm(self) -> Multivector<S>
 
   // An exponential's squared norm is one, so a multiple's is positive.
   if S.is_known_negative(@squared_norm) { fail :no_logarithm }
-  if S.is_float { @float_logarithm() } else { @value.exact_logarithm() }
+  if S.is_float { @float_logarithm() } else { @value.without_endless_specks().exact_logarithm() }
 }
 
 fn Multivector.exact_logarithm(self) -> Multivector<S> fails MotionError | NotWhole | S.Failure {

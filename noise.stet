@@ -81,3 +81,27 @@ fn Multivector.gross_product_at(self, blade: Blade, other: Multivector<S>) -> S 
 
   gross
 }
+
+// For a user's scalars that round, drops the terms of this product of `a` and `b` whose own sums
+// cancel to noise, so that a series ends where it would with fractions. Unlike
+// `times_without_noise`, it keeps a term that's small because its factors are. If it's lenient, a
+// sum only has to cancel to within the promised error.
+fn Multivector.without_cancelled(
+  take self,
+  a: Multivector<S>,
+  b: Multivector<S>,
+  is_lenient: Bool = false,
+) -> Multivector<S> fails S.Failure {
+  claim if succeeds and S.is_integer { identical(result, self) }
+
+  if S.is_exact or S.is_integer or S.is_float { return self }
+  scale = a.largest().times(b.largest())
+  if not @terms.any(term => term.coefficient.is_negligible(scale)) { return self }
+  @map(term => {
+    amount = term.coefficient
+    if not amount.is_negligible(scale) { return amount }
+    gross = a.gross_product_at(term.blade, b)
+    has_cancelled = if is_lenient { amount.is_negligible(gross) } else { is_noise(amount, gross) }
+    if has_cancelled { S.zero() } else { amount }
+  })
+}

@@ -177,7 +177,7 @@ pub fn Versor.then(self, next: Versor<S>) -> Versor<S> fails VersorError | S.Fai
     dense.versors_reduce(@value.metric(), @value.whole(), product, result.value.exact())
   }
 
-  joined = next.value.times_precisely(@value)
+  joined = next.value.times_precisely(@value).without_cancelled(next.value, @value)
   chain = Versor.from_reduced(joined.without_drift().reduced_as_versor())
 
   // The links' norms multiply to the chain's, with nothing to cancel.

@@ -4,6 +4,7 @@ import multivector { Multivector, Versor }
 import random
 import ./motions { converted, error, error_of_multiple, mixed, promised_error, sum }
 import ./own_turns { Rounded }
+import ./samples
 
 fn own(value: Multivector<F64>) -> Multivector<Rounded> {
   converted(value, number => Rounded { value: number })
@@ -71,4 +72,15 @@ test "any translation's series ends, whatever rounding went into it" (seed: u64)
   expected = one.plus(area.scaled(0.5)).times(pose)
   expect error_of_multiple(halfway(pose, moved), expected) <= promised_error
   expect error_of_multiple(halfway(pose, pose.scaled(0.7)), pose) <= promised_error
+}
+
+test "so does a series that ends with its cube" (seed: u64) {
+  var rng = random.new(seed)
+  space = samples.with_squares<F64>([:one, :minus_one, :one, :minus_one, :one])
+  (first, second) = (0.1 + rng.float(), 0.1 + rng.float())
+  straight = sum(space, ["a c", "d a", "b c", "d b"].map(axes => (first, axes)))
+    .plus(sum(space, [(second, "c e"), (second, "d e")]))
+  area = space.axis("a").scaled(2.0).plus(samples.draw_vector(space, edit rng)).apply(straight)
+  expect error(plain(own(area).exponential()), motions.series(area, 4)) <= promised_error
+  expect error(plain(own(area).exponential().logarithm()), area) <= promised_error
 }
