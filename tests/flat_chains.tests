@@ -1,8 +1,11 @@
 // Chains and blends of floats that stay in one plane, among many axes. Applying one takes time for
 // each pair of its terms, so it mustn't have more than a single turn does.
 
-import multivector { Multivector, Versor }
-import ./motions { error, promised_error, sum }
+import multivector { Multivector, Square, Versor }
+import random
+import multivector/scalar { Scalar }
+import ./motions { error, promised_error, promised_f32_error, rounded, to_f32, to_f64 }
+import ./samples
 import ./wide_samples { euclidean, plane, vector_of }
 
 // The vectors (1, 1, 1, ...) and (1, 2, 3, ...), which leave the last two axes unused.
@@ -42,4 +45,69 @@ test "a very small turn in another plane is kept" {
     expect error(moved, space.axis(z)) <= promised_error
     expect moved.coefficient([u]).is_near(-2e-20, 2e-30)
   }
+}
+
+test "small turns in another plane add up, though each is within the last bits of the chain" {
+  (a, b) = ones_and_counts(8)
+  (turn, area) = (a.turn_to(b), plane(a.algebra, 4e-7, 0))
+  step = Versor.new(to_f32(area.exponential()))
+  var chain = Versor.new(to_f32(turn.value))
+  for _ in 0..500 { chain = chain.then(step) }
+  expected = area.scaled(500.0).exponential().apply(turn.apply(a.algebra.axis("e0")))
+  expect error(to_f64(chain.apply(chain.value.algebra.axis("e0"))), expected) <= promised_f32_error
+}
+
+type Link = turn | mirror | undo | blend
+type Links = List<Link> where it.size <= 8
+
+// Half of these are within a hair of `first`, so that turns to them nearly cancel.
+fn draw_in_plane(
+  first: Multivector<F64>,
+  second: Multivector<F64>,
+  edit rng: random.Rng,
+) -> Multivector<F64> {
+  angle = if rng.below(2) == 0 { 2.0 * rng.float() } else { F64(0.1).powi(rng.below(18)) }
+  first.scaled(angle.cos()).plus(second.scaled(angle.sin()))
+}
+
+fn expect_flat<S: Scalar>(links: Links, seed: u64, allowed: F64) {
+  var rng = random.new(seed), squares = List.filled(8 + rng.below(6), Square.all[rng.below(2)])
+  if rng.below(3) == 0 { squares[0] = :zero }
+  space = wide_samples.algebra<F64>(squares)
+  first = samples.draw_vector(space, edit rng).plus(space.axis("e1"))
+  second = samples.draw_vector(space, edit rng).plus(space.axis("e2"))
+  from = rounded<S>(first.plus(second))
+  start = rounded<S>(samples.draw_vector(space, edit rng))
+
+  var chain = Versor.new(from.algebra.one()), point = start
+  for link in links {
+    to = rounded<S>(draw_in_plane(first, second, edit rng))
+    other = from.turn_to(rounded<S>(draw_in_plane(first, second, edit rng)))
+    next = match link {
+      :turn => from.turn_to(to).then(other.inverse())
+      :mirror => Versor.new(to)
+      :undo => chain.inverse()
+      :blend => from.turn_to(to).blend(other, S.float_from_f64(3.0 * rng.float() - 1.0))
+    }
+
+    (chain, point) = (chain.then(next), next.apply(point))
+    expect chain.value.grades().all(grade => grade <= 2)
+  }
+
+  expect error(to_f64(chain.apply(start)), to_f64(point)) <= allowed
+  expect Versor.new(chain.value) succeeds
+}
+
+test "any chain in one plane is one mirror or one turn" (links: Links, seed: u64) {
+  expect_flat<F64>(links, seed, promised_error)
+  expect_flat<F32>(links, seed, promised_f32_error)
+}
+
+test "a long chain stays one turn" {
+  (a, b) = ones_and_counts(8)
+  step = to_f32(a).turn_to(to_f32(b))
+  var chain = step
+  for _ in 0..1000 { chain = chain.then(step) }
+  for _ in 0..60 { chain = chain.then(chain) }
+  expect chain.value.grades() == [0, 2] and chain.value.is_product_of_vectors()
 }
