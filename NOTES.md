@@ -34,6 +34,7 @@ None.
 - A value with an infinity or a NaN has no inverse or factors, and isn't a versor. Nor has a float value an inverse if it's within rounding error of having none.
 - With floats, an inverse and the product of geometric factors usually leave out terms that are within the last few bits of the numbers that made them, so they're as sparse as exact ones.
 - With floats, a chain made by `then` stays a versor, however long it is. Rounding still adds up in its angles and distances.
+- A float chain that uses more than six axes drops the rounding that would take it out of its links' one plane. A turn in another plane is kept, however small it is. So is rounding that can't be told from one, and the chain is then slow. That can happen with two or more null axes, or with links that aren't within an eighth of the promised error of one plane, such as an F32 product of two mirrors that are a thousandth of a radian apart.
 - A float versor may be refused if its lengths on two null axes overflow when they're multiplied.
 - With floats, `geometric_factors` may miss the factors of a product that has no inverse and is millions long on two or more null axes. It misses a few in a million of those, and no mend is known.
 - A long translation can hide a fault within a value's own grade, so `x^y + 1e12 z^w` is a blade, as the meeting of two parallel float planes has to be. In the same way, `1 + 1e12 v^w`, with both axes null, gets the geometric factors of `1e12 v^w`.

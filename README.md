@@ -113,7 +113,9 @@ turn = ahead.turn_to(target) catch TurnError.opposite { Versor.new(up.dual()) } 
 | `:not_finite` | An infinity or a NaN was given, or a translation is too long for a float. It's a `MotionError`, and those above are `TurnError`s. |
 | `:not_invertible` | A float boost is too strong, as below. It's a `VersorError`. |
 
-**Floats** of both sizes keep the promised error at any length, since only the answer is rounded. That holds for very small turns and nearly opposite vectors too. Directions count as opposite if each coordinate is within an eighth of that error. Vectors that are nearly opposite but for a null axis turn about a distant point, and `apply`'s error on that axis is relative to the distance. A turn in space takes about 2 microseconds. One in 64 full axes takes under 10 ms, though applying it takes 5 s.
+**Floats** of both sizes keep the promised error at any length, since only the answer is rounded. That holds for very small turns and nearly opposite vectors too. Directions count as opposite if each coordinate is within an eighth of that error. Vectors that are nearly opposite but for a null axis turn about a distant point, and `apply`'s error on that axis is relative to the distance. A turn in space takes about 2 microseconds. One in 64 full axes takes under 10 ms, and applying it to a vector takes under 0.1 s.
+
+A chain or a blend of floats that stays in one plane has no more terms than one turn, from seven axes up, and so applies as quickly. In 64 full axes, each link takes half a second, and a blend under 2 s. NOTES.md has the exceptions.
 
 **Integers and fractions** get an exact turn. `Int` fails with `Overflow` only if the turn in its lowest terms, or a step of its squared norm, doesn't fit. As with any exact rotation, it blends only if its logarithm's series ends.
 
@@ -176,7 +178,7 @@ With floats, the checks are only tested, and allow the promised error:
 - that a turn is found within the limits above, stays in its plane and goes the short way, that a refusal gives the right reason, and that it arrives with fractions and floats;
 - that a blend acts as its two motions at its ends, and moves steadily;
 - the arithmetic of fractions and floats, and so the laws above with those scalars;
-- the accuracy of floats, which specks are forgiven, that their inverses and factors stay sparse, and that a long chain of them stays a versor;
+- the accuracy of floats, which specks are forgiven, that their inverses and factors stay sparse, that a long chain of them stays a versor, that a chain in one plane stays there, and that a boost past the limit is refused;
 - the sign that the order of the names gives in `term` and `coefficient`, `components`, and printing.
 
-Generated tests compare the arithmetic with a model worked by hand, in algebras of up to 64 axes. Their values have few terms. Inverses, versors and factors are tested there too, on values that use a few of the axes. test/large.stet has full values in eight dimensions.
+Generated tests compare the arithmetic with a model worked by hand, in algebras of up to 64 axes. Their values have few terms. Inverses, versors and factors are tested there too, on values that use a few of the axes. Float rotations and boosts with hundreds of terms are compared with their mirrors. test/large.stet has full values in eight dimensions, and a rotation with 4,096 terms.

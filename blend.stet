@@ -9,12 +9,13 @@ pub fn Versor.blend(self, other: Versor<S>, t: S) -> Versor<S>
     fails MotionError | VersorError | NotWhole | S.Failure {
   claim if succeeds and S.is_integer and not S.is_float and @is_sound() { result.is_sound() }
   claim if succeeds {
-    @inverse().then(other) returns between and between.logarithm() returns _
+    @inverse().then(other) returns motion and motion.logarithm() returns _
   }
 
-  velocity = @inverse().then(other).logarithm()
+  between = @inverse().then(other)
+  velocity = between.logarithm()
   if not @value.algebra.scalar(t).is_finite() { fail :not_finite }
-  step = Versor.from_exponential(velocity.scaled(t))
+  step = Versor { ..Versor.from_exponential(velocity.scaled(t)), peaks: between.peaks }
 
   // `then` calls some overflows not invertible, and lets others through.
   if not step.value.times(@value).is_finite() { fail :not_finite }

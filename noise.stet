@@ -11,6 +11,19 @@ fn Multivector.times_without_noise(self, other: Multivector<S>) -> Multivector<S
   product = @times_precisely(other)
   if S.is_exact { return product }
 
+  scales = @scales_of_product(other, product)
+  product.map(term => {
+    scale = scales.get(term.blade & @algebra.metric.null) else panic("it has this term")
+    if is_noise(term.coefficient, scale) { S.zero() } else { term.coefficient }
+  })
+}
+
+// For each set of null axes, the largest number in the making of `product`.
+fn Multivector.scales_of_product(
+  self,
+  other: Multivector<S>,
+  product: Multivector<S>,
+) -> Map<Blade, S> fails S.Failure {
   var scales = product.largest_by_null_axes()
   theirs = other.largest_by_null_axes()
   for left, a in @largest_by_null_axes() {
@@ -19,10 +32,7 @@ fn Multivector.times_without_noise(self, other: Multivector<S>) -> Multivector<S
     }
   }
 
-  product.map(term => {
-    scale = scales.get(term.blade & @algebra.metric.null) else panic("it has this term")
-    if is_noise(term.coefficient, scale) { S.zero() } else { term.coefficient }
-  })
+  scales
 }
 
 // The largest coefficient for each set of null axes that some term has.

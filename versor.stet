@@ -8,6 +8,9 @@ pub type Versor<S: Scalar> {
   pub readonly value: Multivector<S>,
   reverse: Multivector<S>,
   squared_norm: S,
+  // For a chain that was flattened, the largest that each term has been in any link. Their rounding
+  // stays in the chain, however little of their motion is left.
+  peaks: Multivector<S>? = none,
 }
 
 // What every Versor of integers is. Each function that makes one has to claim this, since a claim
@@ -178,7 +181,8 @@ pub fn Versor.then(self, next: Versor<S>) -> Versor<S> fails VersorError | S.Fai
   }
 
   joined = next.value.times_precisely(@value).without_cancelled(next.value, @value)
-  chain = Versor.from_reduced(joined.without_drift().reduced_as_versor())
+  chain =
+    @flat_chain(next, joined) else Versor.from_reduced(joined.without_drift().reduced_as_versor())
 
   // The links' norms multiply to the chain's, with nothing to cancel.
   if chain.is_near_the_limit()
@@ -197,7 +201,7 @@ pub fn Versor.inverse(self) -> Versor<S> {
     dense.versors_reverse(@value.metric(), @value.whole(), @value.exact())
   }
 
-  Versor { value: @reverse, reverse: @value, squared_norm: @squared_norm }
+  Versor { value: @reverse, reverse: @value, squared_norm: @squared_norm, peaks: @peaks }
 }
 
 // Whether it's made of an odd number of reflections, and so turns a right hand into a left.

@@ -107,6 +107,15 @@ fn turns_between_wide_vectors(edit rng: random.Rng) -> Bool {
   is_close(from.turn_to(to).apply(with_unit_length(from)), with_unit_length(to))
 }
 
+fn chains_and_blends_a_wide_turn(edit rng: random.Rng) -> Bool {
+  space = euclidean_algebra<F64>(64)
+  from = draw_vector(space, () => rng.float() - 0.5)
+  turn = from.turn_to(draw_vector(space, () => rng.float() - 0.5))
+  twice = turn.then(turn)
+  thrice = turn.blend(twice, 2.0)
+  thrice.value.grades() == [0, 2] and is_close(thrice.apply(from), turn.apply(twice.apply(from)))
+}
+
 // It has 4,096 terms.
 fn rotates_in_twelve_planes() -> Bool {
   space = euclidean_algebra<F32>(24)
@@ -144,5 +153,6 @@ fn main() {
   confirm("turning by a full area", () => turns_a_full_area(edit rng))
   confirm("turning by a wide blade", () => turns_a_wide_blade(edit rng))
   confirm("turning between wide vectors", () => turns_between_wide_vectors(edit rng))
+  confirm("chaining and blending a wide turn", () => chains_and_blends_a_wide_turn(edit rng))
   confirm("rotating in twelve planes", () => rotates_in_twelve_planes())
 }

@@ -111,3 +111,11 @@ test "a long chain stays one turn" {
   for _ in 0..60 { chain = chain.then(chain) }
   expect chain.value.grades() == [0, 2] and chain.value.is_product_of_vectors()
 }
+
+test "so does a small turn whose plane is blurred, since its mirrors are nearly parallel" {
+  (ones, counts) = ones_and_counts(8)
+  mirror = counts.scaled(0.1)
+  step = Versor.new(mirror.plus(ones.scaled(each(1e-3, 1e-6, 1e-8))).times(mirror))
+  expect step.then(step).then(step).value.grades() == [0, 2]
+  expect error(step.then(step).apply(ones), step.apply(step.apply(ones))) <= 1e-15
+}

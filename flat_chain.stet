@@ -1,0 +1,103 @@
+// Chains of floats that stay in one plane. In n axes, such a chain has about n² / 2 terms, but
+// rounding would add n⁴ / 24 more, and each further link would multiply those again.
+//
+// A very small turn in a second plane makes terms that are just as small, and has to be kept. So a
+// chain is flattened only if its links' own planes cancel in its higher grades.
+
+part of multivector
+
+// Links in different planes leave about the product of their reaches in the higher grades. Those in
+// one plane leave far less than this share of it.
+const share_in_one_plane: F64 = 1e-4
+
+// Returns the chain of this versor and `next`, given their product, if it's one mirror or one turn
+// but for rounding. In a few axes, the rounding has too few terms to matter.
+fn Versor.flat_chain(self, next: Versor<S>, product: Multivector<S>) -> Versor<S>?
+    fails VersorError | S.Failure {
+  claim if succeeds and S.is_integer { result is none }
+
+  if not S.is_float or S.is_integer { return none }
+  if basis.grade(@touched_axes() | next.touched_axes()) <= few_axes { return none }
+
+  // If the links cancel exactly, there's no rounding to remember.
+  if product.used_axes() == 0 { return none }
+
+  higher = product.select(grade => grade > 2)
+  if higher.largest_size() > share_in_one_plane * @reach() * next.reach() { return none }
+
+  peaks = (@peaks else @value).larger_terms(next.peaks else next.value)
+  var flat = product.flattened()
+  if not flat.is_only_rounding(product.minus(flat), peaks) {
+    // Rounding may have blurred the plane of a small turn, which can then stay as it is.
+    flat = product.select(grade => grade <= 2)
+    area = flat.grade(2)
+    missing = try area.outer(area).divided_by(flat.scalar_part())
+    if not [higher, missing].all(error => flat.is_only_rounding(error, peaks)) { return none }
+  }
+
+  chain = Versor.from_reduced(flat.reduced_as_versor())
+  Versor { ..chain, peaks: peaks.larger_terms(chain.value) }
+}
+
+fn Versor.touched_axes(self) -> Blade {
+  if @peaks is some(peaks) { peaks.used_axes() } else { @value.used_axes() }
+}
+
+// The size of a versor's highest part, which is small if it barely moves in one of its planes. For
+// a flattened chain, it's the most that it has moved.
+fn Versor.reach(self) -> F64 {
+  if @peaks is some(peaks) { return peaks.without_scalar().largest_size() }
+  top = @value.without_scalar().grades().last() else return 0.0
+  @value.grade(top).largest_size()
+}
+
+// Takes each coefficient from whichever value has it further from zero.
+fn Multivector.larger_terms(self, other: Multivector<S>) -> Multivector<S> fails S.Failure {
+  mine = @filter(term => term.coefficient.is_larger(other.at(term.blade)))
+  mine.plus(other.filter(term => mine.at(term.blade) == S.zero()))
+}
+
+fn Multivector.largest_size(self) -> F64 { S.float_to_f64(@largest()).abs() }
+
+// Drops the grades above two, and works out grade two afresh as the plane of two of its vectors.
+// Otherwise a long chain's rounding would add up to a turn in a second plane.
+fn Multivector.flattened(self) -> Multivector<S> fails S.Failure {
+  (lower, area) = (@select(grade => grade < 2), @grade(2))
+  pivot = area.largest_term()
+  [first, second] = basis.axes_in(pivot.blade) else return lower
+  unit = area.strip(first).divided_by(pivot.coefficient) else panic("no term is zero")
+  lower.plus(unit.outer(area.strip(second)))
+}
+
+// Whether `error` is noise in this product of links with these peaks. It also has to be well within
+// the promised error beside what they do on each of its axes, however little that is.
+fn Multivector.is_only_rounding(self, error: Multivector<S>, peaks: Multivector<S>) -> Bool
+    fails S.Failure {
+  if not error.is_within(peaks.scales_of_product(peaks, self), is_noise) { return false }
+  basis.axes_in(error.used_axes()).all(axis => {
+    scales = peaks.along(axis).scales_of_product(peaks, @along(axis))
+    magnified = error.along(axis).scaled(S.float_from_f64(8.0))
+    magnified.is_within(scales, (amount, scale) => amount.is_negligible(scale))
+  })
+}
+
+// Whether each term is small beside the scale for its null axes.
+fn Multivector.is_within(
+  self,
+  scales: Map<Blade, S>,
+  is_small: fn(S, S) -> Bool fails S.Failure,
+) -> Bool fails S.Failure {
+  @terms.all(term => {
+    scales.get(term.blade & @algebra.metric.null) is some(scale)
+      and is_small(term.coefficient, scale)
+  })
+}
+
+// The terms that have this axis.
+fn Multivector.along(self, axis: Blade) -> Multivector<S> {
+  @filter(term => term.blade & axis != 0)
+}
+
+fn Multivector.filter(self, wanted: fn(Term<S>) -> Bool) -> Multivector<S> {
+  @algebra.of(@terms.filter(wanted))
+}
