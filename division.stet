@@ -160,8 +160,7 @@ fn Multivector.is_rounding_error(self, other: Multivector<S>, error: Multivector
   for count in 0..=basis.grade(@algebra.metric.null) {
     var scale = S.zero()
     for mine in 0..=count {
-      product =
-        @up_to_null_axes(mine).largest().times(other.up_to_null_axes(count - mine).largest())
+      product = @largest_up_to(mine).times(other.largest_up_to(count - mine))
       if product.is_larger(scale) { scale = product }
     }
 
@@ -177,7 +176,7 @@ fn Multivector.is_rounding_error(self, other: Multivector<S>, error: Multivector
 // Whether rounding alone could give the product of this value and `other` a scalar part of
 // `amount`.
 fn Multivector.is_lost_in_product(self, other: Multivector<S>, amount: S) -> Bool fails S.Failure {
-  amount.is_negligible(@up_to_null_axes(0).largest().times(other.up_to_null_axes(0).largest()))
+  amount.is_negligible(@largest_up_to(0).times(other.largest_up_to(0)))
     or (@has_many_floats() and @is_lost_in_last_bits(other, amount))
 }
 
@@ -206,7 +205,7 @@ fn Multivector.without_specks(self) -> Multivector<S> {
   claim if S.is_integer { result.exact().matches(@exact()) }
 
   most = @terms.map(term => @null_axes_of(term)).max() else return self
-  scales = List.filled_by(most + 1, count => @up_to_null_axes(count).largest())
+  scales = List.filled_by(most + 1, count => @largest_up_to(count))
   @algebra.of(
     @terms.filter(term => not term.coefficient.is_negligible(scales[@null_axes_of(term)]))
   )
@@ -217,6 +216,17 @@ fn Multivector.up_to_null_axes(self, count: Int) -> Multivector<S> {
   claim if count >= basis.grade(@algebra.metric.null) { identical(result.terms, @terms) }
 
   @algebra.of(@terms.filter(term => @null_axes_of(term) <= count))
+}
+
+// The largest of those terms' coefficients. This doesn't copy them.
+fn Multivector.largest_up_to(self, count: Int) -> S {
+  var largest = S.zero()
+  for term in @terms {
+    if @null_axes_of(term) > count { continue }
+    if largest == S.zero() or term.coefficient.is_larger(largest) { largest = term.coefficient }
+  }
+
+  largest
 }
 
 fn Multivector.null_axes_of(self, term: Term<S>) -> Int {

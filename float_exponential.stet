@@ -63,7 +63,7 @@ fn Multivector.without_scattered_specks(self) -> Multivector<S> fails S.Failure 
 
 fn exponential_of_blade(blade: Multivector<Precise>) -> Multivector<Precise> {
   // Dividing first keeps the square from overflowing.
-  size = max(blade.up_to_null_axes(0).largest().high.abs(), 1.0)
+  size = max(blade.largest_up_to(0).high.abs(), 1.0)
   unit = blade.divided_by(Precise(size)) else panic("the size is at least one")
   square = unit.scalar_product(unit).high
   length = square.abs().sqrt()
@@ -83,7 +83,7 @@ fn exponential_of_blade(blade: Multivector<Precise>) -> Multivector<Precise> {
 // axis have no say in that, since a product can have each of those axes only once.
 fn exponential_by_squaring(area: Multivector<Precise>) -> Multivector<Precise> {
   var small = area, halvings = 0
-  while small.up_to_null_axes(0).largest().high.abs() > 0.125 {
+  while small.largest_up_to(0).high.abs() > 0.125 {
     small = small.scaled(Precise(0.5))
     halvings += 1
   }
@@ -117,12 +117,12 @@ fn as_precise_versor(take value: Multivector<Precise>) -> Multivector<Precise> {
 // Whether each term of `other` would be a speck beside this value.
 fn Multivector.dwarfs(self, other: Multivector<S>) -> Bool {
   most = other.terms.map(term => @null_axes_of(term)).max() else return true
-  scales = List.filled_by(most + 1, count => @up_to_null_axes(count).largest())
+  scales = List.filled_by(most + 1, count => @largest_up_to(count))
   other.terms.all(term => term.coefficient.is_negligible(scales[@null_axes_of(term)]))
 }
 
 // The size of the largest coefficient that turns or boosts, and doesn't translate.
-fn Multivector.largest_angle(self) -> F64 { S.float_to_f64(@up_to_null_axes(0).largest()).abs() }
+fn Multivector.largest_angle(self) -> F64 { S.float_to_f64(@largest_up_to(0)).abs() }
 
 fn Multivector.used_axes(self) -> Blade {
   var used: Blade = 0

@@ -35,7 +35,7 @@ fn Versor.leaves_only_rounding(self, from: Multivector<Integer>, to: Multivector
 
 // A vector's square, over that of its largest coordinate on an axis that isn't null.
 fn relative_square(vector: Multivector<Integer>) -> F64 {
-  size = vector.up_to_null_axes(0).largest()
+  size = vector.largest_up_to(0)
   vector.scalar_product(vector).divide_to_float(size.times(size)) else panic("it isn't null")
 }
 
@@ -43,7 +43,7 @@ fn relative_square(vector: Multivector<Integer>) -> F64 {
 // far too strong a norm that passes.
 fn Algebra.rounded_versor(self, whole: Multivector<Integer>) -> Versor<S>
     fails MotionError | VersorError | S.Failure {
-  size = whole.up_to_null_axes(0).largest()
+  size = whole.largest_up_to(0)
   squared_norm = rounded_quotient<S>(whole.scalar_product(whole.reversed()), size.times(size))
   if squared_norm.is_negligible(S.one()) { fail :not_invertible }
   value = @converted(whole, amount => rounded_quotient<S>(amount, size))

@@ -16,8 +16,14 @@ fn Multivector.uses_many_axes(self) -> Bool { basis.grade(@used_axes()) > few_ax
 fn Multivector.times_precisely(self, other: Multivector<S>) -> Multivector<S> fails S.Failure {
   claim if succeeds and S.is_integer { result.is_product(:geometric, self, other) }
 
-  if not (@has_many_floats() and other.has_many_floats()) { return @times(other) }
+  if not (@makes_long_sums() and other.makes_long_sums()) { return @times(other) }
   @algebra.narrowed(@widened().times(other.widened()))
+}
+
+// A sum of n numbers is rounded n times, and may be n times as large as any of them.
+fn Multivector.makes_long_sums(self) -> Bool {
+  @has_many_floats()
+    and not S.float_from_f64(F64(@terms.size).powi(2) * S.float_epsilon).is_negligible(S.one())
 }
 
 // The scalar part of a value times its reverse.

@@ -248,7 +248,7 @@ fn Multivector.reduced_as_versor(self) -> Multivector<S> fails S.Failure {
   }
 
   if S.is_exact or S.is_integer { return @reduced() }
-  scaled = @divided_by(@up_to_null_axes(0).largest()) else return @reduced()
+  scaled = @divided_by(@largest_up_to(0)) else return @reduced()
   if scaled.is_finite() { scaled } else { @reduced() }
 }
 
