@@ -20,7 +20,7 @@ pub fn Multivector.inverse(self) -> Multivector<S>? fails S.Failure {
   }
 
   if not @is_finite() { return none }
-  candidate = try (@inverse_by_reversal() else @inverse_by_elimination())
+  candidate = try (@quick_inverse() else @inverse_by_elimination())
   if @undoes(candidate) { candidate } else { none }
 }
 
@@ -38,16 +38,21 @@ fn Multivector.undoes(self, other: Multivector<S>) -> Bool fails S.Failure {
 
 fn Multivector.without_scalar(self) -> Multivector<S> { @select(grade => grade > 0) }
 
-// The quick way, for a value such as a vector that gives a scalar when multiplied by its reverse.
+// A value near the largest float would overflow in its product, though its inverse may fit.
+fn Multivector.quick_inverse(self) -> Multivector<S>? fails S.Failure {
+  size = @largest_up_to(0)
+  if not S.is_float or S.float_to_f64(size.times(size)).is_finite() {
+    return @inverse_by_reversal()
+  }
+
+  smaller = try @divided_by(size)
+  (try smaller.inverse_by_reversal()).divided_by(size)
+}
+
+// This serves a value such as a vector that gives a scalar when multiplied by its reverse.
 fn Multivector.inverse_by_reversal(self) -> Multivector<S>? fails S.Failure {
   cofactor = @reduced().reversed()
   product = @times_without_noise(cofactor)
-
-  // That overflows for a value near the largest float, whose inverse may still fit.
-  if not S.is_exact and not product.is_finite() and @largest().is_larger(S.one()) {
-    return (try @reduced().inverse_by_reversal()).divided_by(@largest())
-  }
-
   if product.without_scalar().is_zero() { return cofactor.divided_by(product.scalar_part()) }
 
   // A rotation with specks comes close, and elimination could take a pass for each of its terms.
