@@ -15,7 +15,7 @@ None.
 9. The exponential of a logarithm that I'm given is a multiple of my rotation: exactly with exact scalars, and within the promised error with floats. A strong boost's logarithm may miss that error before it's refused.
 10. A logarithm turns by at most half a turn in each of its planes.
 11. A blend acts as its first motion at 0 and its second at 1. It fails, whatever t is, where the logarithm between them does.
-12. A turn that I'm given takes my first vector to a positive multiple of my second: exactly with exact scalars, and within the promised error with floats, but for the strong boosts of rule 6.
+12. A turn that I'm given takes my first vector to a positive multiple of my second: exactly with exact scalars, and within the promised error with floats, but for the strong boosts of rule 6. On a null axis, that error is relative to the longest distance involved, which for nearly opposite planes is where they meet.
 13. A turn moves in the plane of its two vectors, the short way, and leaves alone whatever is at right angles to both. Vectors that point the same way give the turn that moves nothing, and opposite ones have a failure of their own.
 14. With either size of float, a rotation whose axes all square to one can be inverted, applied and factored, so long as the answer fits. An inverse doesn't fit if it's too near zero for a float to keep the promised error.
 
@@ -32,11 +32,11 @@ None.
 - A vector reflects in the mirror at right angles to it. `apply` refuses a value that has no inverse, or that doesn't act as a product of vectors does.
 - Specks of a value's own grade, or for a product of vectors its own parity, are kept if it passes with them, so a very small turn still turns. Otherwise they're all dropped together. So a value may be refused if it needs some specks and is spoiled by others, which takes both to be near the promised error.
 - A value with an infinity or a NaN has no inverse or factors, and isn't a versor. Nor has a float value an inverse if it's within rounding error of having none.
-- With floats, an inverse and the product of geometric factors usually leave out terms that are within the last few bits of the numbers that made them, so they're as sparse as exact ones.
+- With floats, an inverse and the product of geometric factors usually leave out terms that are within the last few bits of the numbers that made them, so they're as sparse as exact ones. README.md says which inverses may not be.
 - With floats, a chain made by `then` stays a versor, however long it is. Rounding still adds up in its angles and distances.
 - A float chain that uses more than six axes drops the rounding that would take it out of its links' one plane. A turn in another plane is kept, however small it is. So is rounding that can't be told from one, and the chain is then slow. That can happen with two or more null axes, or with links that aren't within an eighth of the promised error of one plane, such as an F32 product of two mirrors that are a thousandth of a radian apart.
 - A float versor may be refused if its lengths on two null axes overflow when they're multiplied.
-- With floats, `geometric_factors` may miss the factors of a product that has no inverse and is millions long on two or more null axes. It misses a few in a million of those, and no mend is known.
+- With floats, `geometric_factors` may miss the factors of a product that has no inverse and is millions long on two or more null axes. It misses a few in a million of those, and no mend is known. With two or more null axes, it also misses about one in a thousand short, sparse exponentials, though they can be applied and inverted.
 - A long translation can hide a fault within a value's own grade, so `x^y + 1e12 z^w` is a blade, as the meeting of two parallel float planes has to be. In the same way, `1 + 1e12 v^w`, with both axes null, gets the geometric factors of `1e12 v^w`.
 - Rounding that isn't a speck is refused. So with two null axes and coordinates of 1e12 on them, most products `m v m` of vectors are no blade.
 - Where every axis squares to zero, an exponential can be applied, chained and inverted, but has no factors, since `1 + a^b` is no product of such vectors.

@@ -59,7 +59,7 @@ A product takes time for each pair of terms, so the number of terms matters more
 | `F64`, `F32` | Rounded. Inverses, versors and factors put up with an error of 1e-10, or 1e-4 for F32, relative to the largest numbers involved. A strong boost loses more than that, as "Strong boosts" says below. |
 | Your own | Give it a line for the trait `Scalar`, from `geometry/multivector/scalar`, as tests/modular.tests does for the integers modulo five. If it never rounds, say `is_exact = true` there. Your first release then proves some of this package's claims again, which takes from ten seconds to a minute or so. Where 2 or 3 is zero, `geometric_factors` may miss factors that exist, and `is_product_of_vectors` then says no. Modulo 2, that's about one product in eight. |
 
-With floats, a product such as `m.times(v).times(m)` often has a *speck* of rounding in another grade. A speck is a term that's within the error above of zero, relative to the largest term that has no more axes squaring to zero than it has. A value with specks tests, factors, reflects and rotates as it would without them, to within that error, and a larger stray term is refused, but for the exceptions in NOTES.md. So `1e-17 + x^y` is a blade, but the long translation `1 + 1e12 x^w` isn't. Exact scalars have no specks. Sums, products, `==` and printing keep every term. An inverse, and the `product` of geometric factors, drop what's only in the last few bits.
+With floats, a product such as `m.times(v).times(m)` often has a *speck* of rounding in another grade. A speck is a term that's within the error above of zero, relative to the largest term that has no more axes squaring to zero than it has. A value with specks tests, factors, reflects and rotates as it would without them, to within that error, and a larger stray term is refused, but for the exceptions in NOTES.md. So `1e-17 + x^y` is a blade, but the long translation `1 + 1e12 x^w` isn't. Exact scalars have no specks. Sums, products, `==` and printing keep every term. An inverse, and the `product` of geometric factors, drop what's only in the last few bits. But an inverse that isn't a multiple of the value's reverse may keep its rounding: that of `2 + a + b^c`, for full vectors in 32 axes, has a million terms and takes minutes.
 
 ## Smooth motions
 
@@ -119,7 +119,7 @@ A chain or a blend of floats that stays in one plane has no more terms than one 
 
 **Integers and fractions** get an exact turn. `Int` fails with `Overflow` only if the turn in its lowest terms, or a step of its squared norm, doesn't fit. As with any exact rotation, it blends only if its logarithm's series ends.
 
-**Your own scalar type** needs no change. The package can't take its square roots or tell its signs, so it gets a turn only between vectors with the same square, and that takes the first to the second itself. Any other pair fails with `:unequal_lengths`, even `x` and `2 x`, so scale one first. If your type rounds, the lengths have to agree well enough for the turn to arrive within its own error. A pair that faces apart in a plane that boosts isn't refused, and gets a rotation with no logarithm.
+**Your own scalar type** needs no change. The package can't take its square roots or tell its signs, so it gets a turn only between vectors with the same square, and that takes the first to the second itself. Any other pair fails with `:unequal_lengths`, even `x` and `2 x`, so scale one first. Parallel vectors that square to zero fail with `:no_turn`, unless they're equal or each other's negative. If your type rounds, the lengths have to agree well enough for the turn to arrive within its own error. A pair that faces apart in a plane that boosts isn't refused, and gets a rotation with no logarithm.
 
 ## Strong boosts
 
