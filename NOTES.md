@@ -31,10 +31,11 @@ None.
 - With integers, geometric factors may come with a divisor, which divides their product exactly.
 - A vector reflects in the mirror at right angles to it. `apply` refuses a value that has no inverse, or that doesn't act as a product of vectors does.
 - Specks of a value's own grade, or for a product of vectors its own parity, are kept if it passes with them, so a very small turn still turns. Otherwise they're all dropped together. So a value may be refused if it needs some specks and is spoiled by others, which takes both to be near the promised error.
+- In a float versor with hundreds of large terms, a stray term of a few times the promised error may pass for their rounding.
 - A value with an infinity or a NaN has no inverse or factors, and isn't a versor. Nor has a float value an inverse if it's within rounding error of having none.
 - With floats, an inverse and the product of geometric factors usually leave out terms that are within the last few bits of the numbers that made them, so they're as sparse as exact ones. README.md says which inverses may not be.
 - With floats, a chain made by `then` stays a versor, however long it is. Rounding still adds up in its angles and distances.
-- A float chain that uses more than six axes drops the rounding that would take it out of its links' one plane. A turn in another plane is kept, however small it is. So is rounding that can't be told from one, and the chain is then slow. That can happen with two or more null axes, or with links that aren't within an eighth of the promised error of one plane, such as an F32 product of two mirrors that are a thousandth of a radian apart.
+- A float chain that uses more than six axes drops the rounding that would take it out of its links' one plane. A turn in another plane is kept, however small it is, unless it's within the last few bits of larger motions that have cancelled on each of its axes. Rounding that can't be told from such a turn is kept too, and the chain is then slow. That can happen with two or more null axes, or with links that aren't within an eighth of the promised error of one plane, such as an F32 product of two mirrors that are a thousandth of a radian apart.
 - A float versor may be refused if its lengths on two null axes overflow when they're multiplied.
 - With floats, `geometric_factors` may miss the factors of a product that has no inverse and is millions long on two or more null axes. It misses a few in a million of those, and no mend is known. With two or more null axes, it also misses about one in a thousand short, sparse exponentials, though they can be applied and inverted.
 - A long translation can hide a fault within a value's own grade, so `x^y + 1e12 z^w` is a blade, as the meeting of two parallel float planes has to be. In the same way, `1 + 1e12 v^w`, with both axes null, gets the geometric factors of `1e12 v^w`.

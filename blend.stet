@@ -15,7 +15,7 @@ pub fn Versor.blend(self, other: Versor<S>, t: S) -> Versor<S>
   between = @inverse().then(other)
   velocity = between.logarithm()
   if not @value.algebra.scalar(t).is_finite() { fail :not_finite }
-  step = Versor { ..Versor.from_exponential(velocity.scaled(t)), peaks: between.peaks }
+  step = Versor.from_exponential(velocity.scaled(t)).as_share_of(between, t)
 
   // `then` calls some overflows not invertible, and lets others through.
   if not step.value.times(@value).is_finite() { fail :not_finite }

@@ -39,6 +39,13 @@ fn Versor.flat_chain(self, next: Versor<S>, product: Multivector<S>) -> Versor<S
   Versor { ..chain, peaks: peaks.larger_terms(chain.value) }
 }
 
+// A step that's a share of a chain has that share of its rounding.
+fn Versor.as_share_of(take self, chain: Versor<S>, share: S) -> Versor<S> fails S.Failure {
+  peaks = chain.peaks else return self
+  inherited = if share.is_larger(S.one()) { peaks } else { peaks.scaled(share) }
+  Versor { ..self, peaks: inherited.larger_terms(@value) }
+}
+
 fn Versor.touched_axes(self) -> Blade {
   if @peaks is some(peaks) { peaks.used_axes() } else { @value.used_axes() }
 }

@@ -85,7 +85,8 @@ fn Multivector.inverse_by_elimination(self) -> Multivector<S>? fails S.Failure {
   if S.is_exact or body.terms.size == @terms.size { inverse } else { @polish_inverse(inverse) }
 }
 
-// A boost that's past the limit does, and elimination would go on for minutes with its rounding.
+// Whether only rounding is left of this value times its reverse, as with a boost that's past the
+// limit. Elimination would work on that rounding for minutes.
 fn Multivector.cancels_its_reverse(self) -> Bool fails S.Failure {
   reverse = @reversed()
   @is_rounding_error(reverse, @times_precisely(reverse))

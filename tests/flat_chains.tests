@@ -47,6 +47,15 @@ test "a very small turn in another plane is kept" {
   }
 }
 
+test "so is a very small share of a large one" {
+  (a, b) = ones_and_counts(10)
+  one = a.algebra.one()
+  small = Versor.new(one).blend(a.turn_to(b), 1e-20)
+  chain = small.then(Versor.new(one.plus(plane(a.algebra, 1.0, 10))))
+  axis = a.algebra.axis("e0")
+  expect error(chain.apply(axis).outer(axis), small.apply(axis).outer(axis)) <= promised_error
+}
+
 test "small turns in another plane add up, though each is within the last bits of the chain" {
   (a, b) = ones_and_counts(8)
   (turn, area) = (a.turn_to(b), plane(a.algebra, 4e-7, 0))
