@@ -89,12 +89,24 @@ test "a logarithm is exact if its rotation is a multiple of a series that ends" 
   expect "{sum(null, [(1, ""), (1, "a b"), (1, "c d"), (1, "a b c d")]).logarithm()}" == "a^b + c^d"
 }
 
+// 6 + 6 B + 3 B B + B B B, for an area B whose series ends with its cube.
+fn six_times_exponential(area: Multivector<Int>) -> Multivector<Int> {
+  square = area.times(area)
+  area.algebra.one().plus(area).scaled(6).plus(square.scaled(3)).plus(square.times(area))
+}
+
 test "a whole logarithm is found, though its exponential isn't whole" {
   area = area_with_a_cube<Int>()
-  square = area.times(area)
-  six_times =
-    area.algebra.one().plus(area).scaled(6).plus(square.scaled(3)).plus(square.times(area))
-  expect six_times.logarithm() == area
+  expect six_times_exponential(area).logarithm() == area
+}
+
+test "a blend of integers doesn't need a whole exponential" {
+  area = area_with_a_cube<Int>()
+  expect area.scaled(2).exponential() fails NotWhole {}
+
+  blend = Versor.new(area.algebra.one()).blend(Versor.new(six_times_exponential(area)), 2).value
+  expect not blend.is_zero()
+  expect blend.scaled(6) == six_times_exponential(area.scaled(2)).scaled(blend.scalar_part())
 }
 
 test "an exact logarithm that's refused says why" {

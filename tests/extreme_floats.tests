@@ -58,6 +58,13 @@ test "an infinity or a NaN has no inverse or factors, and isn't a versor" {
   expect value.apply(plane.one()) fails :not_a_versor
 }
 
+test "a rotation at either end of the floats has an inverse only if that fits" {
+  rotation = sum(mixed<F64>(), [(1.0, ""), (1.0, "x y")])
+  expect rotation.scaled(1e308).inverse() is some(inverse)
+    and error(inverse, rotation.reversed().scaled(5e-309)) <= promised_error
+  expect rotation.scaled(1e-310).inverse() is none
+}
+
 test "a vector near the largest float is turned" {
   space = mixed<F64>()
   moved = sum(space, [(1.0, ""), (1.0, "x y")]).apply(sum(space, [(1e308, "x"), (1e308, "y")]))

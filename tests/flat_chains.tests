@@ -33,6 +33,14 @@ test "so is its blend with its inverse" {
   expect error(blend.apply(a), with_length_of(a, a.plus(with_length_of(a, b)))) <= promised_error
 }
 
+test "a blend at -1 is one turn, which goes back" {
+  space = euclidean<F64>(8)
+  (a, b) = (vector_of(space, _ => 1.0), vector_of(space, at => F64(at + 1)))
+  back = Versor.new(space.one()).blend(a.turn_to(b), -1.0)
+  expect back.value.grades() == [0, 2]
+  expect error(back.apply(b), a.scaled(F64(25.5).sqrt())) <= promised_error
+}
+
 test "a very small turn in another plane is kept" {
   count = each(2, 10)
   (a, b) = ones_and_counts(count)

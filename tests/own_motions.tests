@@ -47,6 +47,12 @@ test "a translation doesn't hide a small turn" {
   expect own(area).exponential() fails :not_exact
 }
 
+test "a turn that's only a speck beside a translation isn't refused" {
+  shift = floats([(0.3, "x u"), (0.3, "x v")])
+  exponential = own(shift.plus(floats([(1e-20, "y z")]))).exponential()
+  expect error(plain(exponential), shift.algebra.one().plus(shift)) <= promised_error
+}
+
 fn draw_direction(edit rng: random.Rng) -> Multivector<F64> {
   floats(["x", "y", "z"].map(axis => (rng.float() - 0.5, axis)))
 }

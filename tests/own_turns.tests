@@ -3,6 +3,7 @@
 import multivector { Algebra }
 import multivector/scalar { Scalar }
 import ./modular { Mod5 }
+import ./motions { mixed }
 import ./samples { Coordinates, Signature }
 
 pub data Rounded { value: F64 }
@@ -54,6 +55,15 @@ test "a user's scalars that round get a turn only if it arrives" {
   error = x.turn_to(slanted).apply(x).minus(slanted)
   expect error.components().all(part => part.coefficient.value.abs() <= 1e-10)
   expect x.turn_to(behind) fails :unequal_lengths
+}
+
+test "a user's scalars turn between parallel vectors only if they're equal" {
+  space = mixed<Rounded>()
+  (x, w, two) = (space.axis("x"), space.axis("w"), Rounded { value: 2.0 })
+  expect w.turn_to(w).value == space.one()
+  expect w.turn_to(w.negated()) fails :opposite
+  expect w.turn_to(w.scaled(two)) fails :no_turn
+  expect x.turn_to(x.scaled(two)) fails :unequal_lengths
 }
 
 test "only vectors have a turn" {

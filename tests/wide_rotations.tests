@@ -39,6 +39,20 @@ test "a 32-bit rotation in nine planes is applied and factored" {
     and error(to_f64(factors.product(space)), to_f64(rotation)) <= promised_f32_error
 }
 
+test "a 32-bit reflection in 14 axes moves a scalar and an area" {
+  space = euclidean<F64>(14)
+  reflection = to_f32(space.axis("e0")).times(in_separate_planes(7))
+  moved = reflection.apply(to_f32(sum(space, [(2.0, ""), (1.0, "e0 e2")])))
+  expected = sum(space, [
+    (2.0, ""),
+    (-0.011019, "e0 e2"),
+    (-0.104392, "e1 e2"),
+    (0.104392, "e0 e3"),
+    (0.988981, "e1 e3"),
+  ])
+  expect error(to_f64(moved), expected) <= promised_f32_error
+}
+
 test "many terms don't hide a stray one" {
   rotation = in_separate_planes(9)
   faulty = rotation.plus(sum(rotation.algebra, [(each(0.5, 0.001), "e0 e2 e4 e6")]))
