@@ -129,86 +129,9 @@ fn exact_quotient<S: Scalar>(dividend: S, divisor: S) -> S fails S.Failure {
   dividend.divided_by(divisor).0
 }
 
-// With exact scalars, this means that the value is zero.
-fn Multivector.is_negligible(self, scale: S) -> Bool {
-  claim if S.is_integer and result { @exact().matches(dense.scalar(0)) }
-
-  @terms.all(term => term.coefficient.is_negligible(scale))
-}
-
-// With exact scalars, this means that they're equal.
-fn Multivector.is_close_to(self, other: Multivector<S>) -> Bool fails S.Failure {
-  if S.is_exact { return self == other }
-  @minus(other).is_negligible(other.largest())
-}
-
 // Zero times an infinity or a NaN isn't zero.
 fn Multivector.is_finite(self) -> Bool fails S.Failure {
   @terms.all(term => term.coefficient.times(S.zero()) == S.zero())
-}
-
-// Whether `error` is no more than rounding could add to the product of this value and `other`. A
-// term's error only comes from terms that have no more null axes between them than it has, so a
-// long translation can't hide a fault in a rotation.
-fn Multivector.is_rounding_error(self, other: Multivector<S>, error: Multivector<S>) -> Bool
-    fails S.Failure {
-  claim if succeeds and S.is_integer and result and error.metric() == @metric() {
-    error.exact().matches(dense.scalar(0))
-  }
-
-  if error.is_zero() { return true }
-  for count in 0..=basis.grade(@algebra.metric.null) {
-    var scale = S.zero()
-    for mine in 0..=count {
-      product = @largest_up_to(mine).times(other.largest_up_to(count - mine))
-      if product.is_larger(scale) { scale = product }
-    }
-
-    part = error.up_to_null_axes(count)
-    if not (part.is_negligible(scale) or @is_noise_of_long_sums(other, part, scale)) {
-      return false
-    }
-  }
-
-  true
-}
-
-// Whether rounding alone could give the product of this value and `other` a scalar part of
-// `amount`.
-fn Multivector.is_lost_in_product(self, other: Multivector<S>, amount: S) -> Bool fails S.Failure {
-  amount.is_negligible(@largest_up_to(0).times(other.largest_up_to(0)))
-    or (@has_many_floats() and @is_lost_in_last_bits(other, amount))
-}
-
-// What this value may have been before rounding, if all its grades are meant to be of one `kind`.
-// The first reading keeps the specks of that kind, which may be real, as in a very small turn. A
-// second drops those too. There's no reading if a term of another kind is more than a speck.
-fn Multivector.readings(self, kind: fn(Int) -> Int) -> List<Multivector<S>> {
-  claim if S.is_integer {
-    every reading in result {
-      identical(reading.algebra, @algebra) and reading.exact().matches(@exact())
-    }
-  }
-
-  wanted = kind(basis.grade(@largest_term().blade))
-  clean = @without_specks()
-  if clean.terms.any(term => kind(basis.grade(term.blade)) != wanted) { return [] }
-  proof terms.totals_are_coefficients(clean.terms)
-  kept = @select(grade => kind(grade) == wanted)
-  if kept.terms.size == clean.terms.size { [kept] } else { [kept, clean] }
-}
-
-// A speck is a term that's negligible beside the largest one with no more null axes than it has, so
-// a long translation can't make a speck of a rotation. Exact scalars have no specks.
-fn Multivector.without_specks(self) -> Multivector<S> {
-  claim identical(result.algebra, @algebra)
-  claim if S.is_integer { result.exact().matches(@exact()) }
-
-  most = @terms.map(term => @null_axes_of(term)).max() else return self
-  scales = List.filled_by(most + 1, count => @largest_up_to(count))
-  @algebra.of(
-    @terms.filter(term => not term.coefficient.is_negligible(scales[@null_axes_of(term)]))
-  )
 }
 
 // The terms in which at most `count` of the axes square to zero.

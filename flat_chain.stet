@@ -27,16 +27,23 @@ fn Versor.flat_chain(self, next: Versor<S>, product: Multivector<S>) -> Versor<S
 
   peaks = (@peaks else @value).larger_terms(next.peaks else next.value)
   var flat = product.flattened()
-  if not flat.is_only_rounding(product.minus(flat), peaks) {
+  if not flat.can_ignore(product.minus(flat), peaks) {
     // Rounding may have blurred the plane of a small turn, which can then stay as it is.
     flat = product.select(grade => grade <= 2)
     area = flat.grade(2)
     missing = try area.outer(area).divided_by(flat.scalar_part())
-    if not [higher, missing].all(error => flat.is_only_rounding(error, peaks)) { return none }
+    if not [higher, missing].all(error => flat.can_ignore(error, peaks)) { return none }
   }
 
   chain = Versor.from_reduced(flat.reduced_as_versor())
   Versor { ..chain, peaks: peaks.larger_terms(chain.value) }
+}
+
+// Whether `error` is only the rounding of this chain. Being noise isn't enough, since a very small
+// turn on axes that the other links leave alone would pass for that.
+fn Multivector.can_ignore(self, error: Multivector<S>, peaks: Multivector<S>) -> Bool
+    fails S.Failure {
+  error.is_noise_in_chain(self, peaks) and error.is_negligible_on_each_axis(self, peaks)
 }
 
 // A step that's a share of a chain has that share of its rounding.
@@ -74,30 +81,6 @@ fn Multivector.flattened(self) -> Multivector<S> fails S.Failure {
   [first, second] = basis.axes_in(pivot.blade) else return lower
   unit = area.strip(first).divided_by(pivot.coefficient) else panic("no term is zero")
   lower.plus(unit.outer(area.strip(second)))
-}
-
-// Whether `error` is noise in this product of links with these peaks. It also has to be well within
-// the promised error beside what they do on each of its axes, however little that is.
-fn Multivector.is_only_rounding(self, error: Multivector<S>, peaks: Multivector<S>) -> Bool
-    fails S.Failure {
-  if not error.is_within(peaks.scales_of_product(peaks, self), is_noise) { return false }
-  basis.axes_in(error.used_axes()).all(axis => {
-    scales = peaks.along(axis).scales_of_product(peaks, @along(axis))
-    magnified = error.along(axis).scaled(S.float_from_f64(8.0))
-    magnified.is_within(scales, (amount, scale) => amount.is_negligible(scale))
-  })
-}
-
-// Whether each term is small beside the scale for its null axes.
-fn Multivector.is_within(
-  self,
-  scales: Map<Blade, S>,
-  is_small: fn(S, S) -> Bool fails S.Failure,
-) -> Bool fails S.Failure {
-  @terms.all(term => {
-    scales.get(term.blade & @algebra.metric.null) is some(scale)
-      and is_small(term.coefficient, scale)
-  })
 }
 
 // The terms that have this axis.

@@ -45,7 +45,7 @@ fn Multivector.moves_in_one_plane(self) -> Bool fails S.Failure {
   // The four leaves room for `Versor.new` to accept the answer.
   weight = 4.0 * if @is_past_ten_revolutions() { 1.0 } else { size }
   second = unit.times_without_noise(unit).grade(4).scaled(S.float_from_f64(weight))
-  second.is_zero() or (@algebra.one().plus(unit).dwarfs(second) and @is_blade())
+  second.is_zero() or (second.is_negligible_beside(@algebra.one().plus(unit)) and @is_blade())
 }
 
 // No accuracy is promised there, and a blade's rounding would soon count as a second motion.
@@ -58,7 +58,7 @@ fn Multivector.without_scattered_specks(self) -> Multivector<S> fails S.Failure 
   if not @uses_many_axes() { return self }
   clean = @without_specks()
   magnified = @minus(clean).scaled(S.float_from_f64(@largest_angle()))
-  if @dwarfs(magnified) { clean } else { self }
+  if magnified.is_negligible_beside(self) { clean } else { self }
 }
 
 fn exponential_of_blade(blade: Multivector<Precise>) -> Multivector<Precise> {
@@ -89,7 +89,7 @@ fn exponential_by_squaring(area: Multivector<Precise>) -> Multivector<Precise> {
   }
 
   var sum = area.algebra.one().plus(small), term = small, count = 1.0
-  while not sum.dwarfs(term) and sum.is_finite() {
+  while not term.is_negligible_beside(sum) and sum.is_finite() {
     count += 1.0
     term = term.times(small).divided_by(Precise(count)) else panic("the count isn't zero")
     sum = sum.plus(term)
@@ -112,13 +112,6 @@ fn exponential_by_squaring(area: Multivector<Precise>) -> Multivector<Precise> {
 fn as_precise_versor(take value: Multivector<Precise>) -> Multivector<Precise> {
   pivot = value.up_to_null_axes(0).largest_term()
   value.rebuilt_around(pivot.blade).scaled(pivot.coefficient)
-}
-
-// Whether each term of `other` would be a speck beside this value.
-fn Multivector.dwarfs(self, other: Multivector<S>) -> Bool {
-  most = other.terms.map(term => @null_axes_of(term)).max() else return true
-  scales = List.filled_by(most + 1, count => @largest_up_to(count))
-  other.terms.all(term => term.coefficient.is_negligible(scales[@null_axes_of(term)]))
 }
 
 // The size of the largest coefficient that turns or boosts, and doesn't translate.

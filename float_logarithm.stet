@@ -40,7 +40,7 @@ fn Versor.is_near_a_multiple_of(self, other: Multivector<S>) -> Bool fails S.Fai
   pivot = @value.up_to_null_axes(0).largest_term()
   unit = other.divided_by(other.at(pivot.blade)) else return false
   error = unit.scaled(pivot.coefficient).minus(@value)
-  if @value.dwarfs(error) { return true }
+  if error.is_negligible_beside(@value) { return true }
 
   strength = S.float_from_f64(@total_strength())
   error.terms.all(term => is_noise(term.coefficient, strength.times(pivot.coefficient)))
@@ -58,7 +58,8 @@ fn Multivector.propose_logarithm(self) -> Multivector<Precise>? {
     return logarithm_by_unwinding(@widened())
   }
 
-  if @dwarfs(@select(grade => grade > 2)) { logarithm_in_one_plane(@widened()) } else { none }
+  higher = @select(grade => grade > 2)
+  if higher.is_negligible_beside(self) { logarithm_in_one_plane(@widened()) } else { none }
 }
 
 // With two axes of each sign, a turn and a boost can mix so that they have no separate planes.
@@ -88,7 +89,7 @@ fn logarithm_by_unwinding(rotation: Multivector<Precise>) -> Multivector<Precise
   for _ in 0..most_unwinding_steps {
     step = try unwinding_step(rest)
     sum = sum.plus(step)
-    if sum.dwarfs(step) or not sum.is_finite() { return sum }
+    if step.is_negligible_beside(sum) or not sum.is_finite() { return sum }
     rest = rest.times(exponential_by_squaring(step.negated()))
   }
 

@@ -67,12 +67,11 @@ fn Multivector.without_exponents(self) -> Multivector<Integer> {
   })
 }
 
-// Whether two directions are the same to within the promised error. Each coordinate gets an eighth
-// of it, so that 64 of them can't add up to more.
+// Whether two directions are the same to within the promised error.
 fn Multivector.points_along(self, other: Multivector<S>) -> Bool fails S.Failure {
   mine = @with_largest_of_one() else return false
   theirs = other.with_largest_of_one() else return false
-  mine.dwarfs(mine.minus(theirs).scaled(S.float_from_f64(8.0)))
+  mine.minus(theirs).scaled(S.float_from_f64(coordinate_margin)).is_negligible_beside(mine)
 }
 
 // Unlike `reduced`, this keeps the signs.

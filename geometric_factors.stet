@@ -266,5 +266,5 @@ fn best_mirror<S: Scalar>(span: [Multivector<S>]) -> Multivector<S>? fails S.Fai
 }
 
 fn Multivector.is_null_vector(self) -> Bool fails S.Failure {
-  @is_lost_in_product(self, @scalar_product(self))
+  is_negligible_in_scalar_product(@scalar_product(self), self, self)
 }

@@ -33,7 +33,8 @@ fn Multivector.undoes(self, other: Multivector<S>) -> Bool fails S.Failure {
     return @times(other) == one and (S.is_integer or other.times(self) == one)
   }
 
-  @is_rounding_error(other, @error_of(other)) and not @is_lost_in_product(other, S.one())
+  @error_of(other).is_negligible_in_product(self, other)
+    and not is_negligible_in_scalar_product(S.one(), self, other)
 }
 
 fn Multivector.without_scalar(self) -> Multivector<S> { @select(grade => grade > 0) }
@@ -89,7 +90,7 @@ fn Multivector.inverse_by_elimination(self) -> Multivector<S>? fails S.Failure {
 // limit. Elimination would work on that rounding for minutes.
 fn Multivector.cancels_its_reverse(self) -> Bool fails S.Failure {
   reverse = @reversed()
-  @is_rounding_error(reverse, @times_precisely(reverse))
+  @times_precisely(reverse).is_negligible_in_product(self, reverse)
 }
 
 // Restores the digits that floats lose in elimination, by Newton's method while it halves the

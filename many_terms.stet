@@ -47,10 +47,3 @@ fn Versor.apply_precisely(self, target: Multivector<S>) -> Multivector<S> {
   squared_norm = Precise(S.float_to_f64(@squared_norm))
   @value.algebra.narrowed(moved.divided_by(squared_norm) else panic("a versor's norm isn't zero"))
 }
-
-// However precise the sum, its terms were rounded, and their last bits may add up to `amount`.
-fn Multivector.is_lost_in_last_bits(self, other: Multivector<S>, amount: S) -> Bool
-    fails S.Failure {
-  gross = S.float_to_f64(@gross_product_at(0, other))
-  S.float_to_f64(amount).abs() <= S.float_epsilon * gross.abs()
-}

@@ -5,7 +5,8 @@
 
 pub module
 
-part algebra, products, grades, duals, division, noise, many_terms, inverse, versor, flat_chain
+part algebra, products, grades, duals, division, rounding, cleanup, many_terms
+part inverse, versor, flat_chain
 part outer_factors, geometric_factors
 part exponential, float_exponential, logarithm, float_logarithm, blend
 part turn, float_turn

@@ -186,13 +186,13 @@ fn turn_between_equal_lengths<S: Scalar>(from: Multivector<S>, to: Multivector<S
     fails TurnError | VersorError | S.Failure {
   if from == to { return Versor.from_reduced(from.algebra.one()) }
   (halfway, square) = (from.plus(to), from.scalar_product(from))
-  if from.dwarfs(halfway) { fail :opposite }
+  if halfway.is_negligible_beside(from) { fail :opposite }
   if not to.scalar_product(to).minus(square).is_negligible(square) { fail :unequal_lengths }
   if square == S.zero() or halfway.scalar_product(halfway) == S.zero() { fail :no_turn }
   turn = Versor.new(from).then(Versor.new(halfway))
 
   // If the scalars round, nearly opposite vectors magnify the least difference in length.
   moved = turn.apply(from) catch NotWhole(_) { fail :unequal_lengths }
-  if not to.dwarfs(moved.minus(to)) { fail :unequal_lengths }
+  if not moved.minus(to).is_negligible_beside(to) { fail :unequal_lengths }
   turn
 }

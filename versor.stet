@@ -112,7 +112,7 @@ fn Versor.apply_at_a_smaller_size(self, target: Multivector<S>) -> Multivector<S
   while factor.times(factor).is_larger(factor) {
     factor = factor.times(factor)
     smaller = try target.divided_by(factor)
-    if not target.dwarfs(smaller.scaled(factor).minus(target)) { return none }
+    if not smaller.scaled(factor).minus(target).is_negligible_beside(target) { return none }
     moved = @sandwich(smaller)
     if moved.is_finite() { return moved.map(term => enlarged(term.coefficient, factor)) }
   }
@@ -186,7 +186,7 @@ pub fn Versor.then(self, next: Versor<S>) -> Versor<S> fails VersorError | S.Fai
 
   // The links' norms multiply to the chain's, with nothing to cancel.
   if chain.is_near_the_limit()
-      and joined.is_lost_in_product(joined, @squared_norm.times(next.squared_norm)) {
+      and is_negligible_in_scalar_product(@squared_norm.times(next.squared_norm), joined, joined) {
     fail :not_invertible
   }
 
@@ -224,7 +224,7 @@ fn Versor.from_reduced(take value: Multivector<S>) -> Versor<S> fails VersorErro
     value.scalar_product(reverse)
   }
 
-  if value.is_lost_in_product(reverse, squared_norm) { fail :not_invertible }
+  if is_negligible_in_scalar_product(squared_norm, value, reverse) { fail :not_invertible }
   Versor { value, reverse, squared_norm }
 }
 
@@ -308,7 +308,8 @@ fn Multivector.acts_like_a_product_of_vectors(self) -> Bool fails S.Failure {
   }
 
   reverse = @reversed()
-  if not @is_rounding_error(reverse, @times_precisely(reverse).without_scalar()) { return false }
+  error = @times_precisely(reverse).without_scalar()
+  if not error.is_negligible_in_product(self, reverse) { return false }
   basis.axes_in(@algebra.whole()).all(axis => @takes_to_a_vector(axis, reverse))
 }
 
@@ -321,5 +322,5 @@ fn Multivector.takes_to_a_vector(self, axis: Blade, reverse: Multivector<S>) -> 
   }
 
   moved = @times(@algebra.unit(axis)).times_precisely(reverse)
-  @is_rounding_error(reverse, moved.select(grade => grade != 1))
+  moved.select(grade => grade != 1).is_negligible_in_product(self, reverse)
 }

@@ -1,10 +1,37 @@
-// Keeping floats sparse. Terms that should cancel in a product leave noise in their last few bits.
-// If a search multiplied that again, it would soon have a term for every set of axes.
+// Dropping the terms that are only rounding: a caller's specks, and the noise of our own products.
+// rounding.stet says what those are.
 
 part of multivector
 
-// The geometric product, less the terms that are only noise. Each is judged by the numbers that
-// have just the same null axes, since every null axis has a unit of its own.
+fn Multivector.without_specks(self) -> Multivector<S> {
+  claim identical(result.algebra, @algebra)
+  claim if S.is_integer { result.exact().matches(@exact()) }
+
+  scales = @speck_scales(self)
+  @algebra.of(@terms.filter(term => not @is_speck(term, scales)))
+}
+
+// What this value may have been before rounding, if all its grades are meant to be of one `kind`.
+// The first reading keeps the specks of that kind, which may be real, as in a very small turn. A
+// second drops those too. There's no reading if a term of another kind is more than a speck.
+fn Multivector.readings(self, kind: fn(Int) -> Int) -> List<Multivector<S>> {
+  claim if S.is_integer {
+    every reading in result {
+      identical(reading.algebra, @algebra) and reading.exact().matches(@exact())
+    }
+  }
+
+  wanted = kind(basis.grade(@largest_term().blade))
+  clean = @without_specks()
+  if clean.terms.any(term => kind(basis.grade(term.blade)) != wanted) { return [] }
+  proof terms.totals_are_coefficients(clean.terms)
+  kept = @select(grade => kind(grade) == wanted)
+  if kept.terms.size == clean.terms.size { [kept] } else { [kept, clean] }
+}
+
+// The geometric product, less the terms that are only noise. If a search multiplied those again, it
+// would soon have a term for every set of axes. Each is judged by the numbers that have just the
+// same null axes, since every null axis has a unit of its own.
 fn Multivector.times_without_noise(self, other: Multivector<S>) -> Multivector<S> fails S.Failure {
   claim if succeeds and S.is_integer { result.is_product(:geometric, self, other) }
 
@@ -48,33 +75,6 @@ fn Multivector.largest_by_null_axes(self) -> Map<Blade, S> {
 fn keep_larger<S: Scalar>(edit largest: Map<Blade, S>, axes: Blade, amount: S) {
   edit held = largest.get_or_insert(axes, amount)
   if amount.is_larger(held) { held = amount }
-}
-
-// Whether `amount` is within the last six bits of `scale`. That's far less than the promised
-// error, so dropping it costs next to no accuracy.
-fn is_noise<S: Scalar>(amount: S, scale: S) -> Bool fails S.Failure {
-  claim if succeeds and S.is_integer and result { amount.as_int() == 0 }
-
-  if not amount.is_negligible(scale) { return false }
-  var sixty_four = S.one()
-  for _ in 0..6 { sixty_four = sixty_four.plus(sixty_four) }
-  scale.plus(amount.divided_by(sixty_four).0) == scale
-}
-
-// Whether `error` is only noise in this value's product with its reverse or its inverse, where no
-// pair of terms gives more than `scale`. Their sums can be far larger, and the scalar part's is the
-// largest.
-fn Multivector.is_noise_of_long_sums(
-  self,
-  other: Multivector<S>,
-  error: Multivector<S>,
-  scale: S,
-) -> Bool fails S.Failure {
-  claim if succeeds and S.is_integer { not result }
-
-  if S.is_exact or S.is_integer or @terms.size <= few_terms { return false }
-  pairs = @up_to_null_axes(0).reduced().gross_product_at(0, other.up_to_null_axes(0).reduced())
-  error.terms.all(term => is_noise(term.coefficient, scale.times(pairs)))
 }
 
 // What one coefficient of the geometric product would come to, but for its sign, if nothing in its
