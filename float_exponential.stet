@@ -17,8 +17,9 @@ fn Multivector.float_exponential(self) -> Multivector<S>
   rotation = @algebra.narrowed(@precise_exponential())
   if not rotation.is_finite() { fail :not_finite }
 
-  // This refuses a boost that's too strong to apply.
-  _ = Versor.from_reduced(rotation.reduced_as_versor())
+  // It's scaled as its Versor would be, so that both get the same norm.
+  reduced = rotation.reduced_as_versor()
+  reduced.check_rounded_norm(reduced.squared_norm(reduced.reversed()))
   rotation
 }
 

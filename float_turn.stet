@@ -39,13 +39,14 @@ fn relative_square(vector: Multivector<Integer>) -> F64 {
   vector.scalar_product(vector).divide_to_float(size.times(size)) else panic("it isn't null")
 }
 
-// The norm is taken before rounding. Adding up thousands of rounded terms could give a boost that's
-// far too strong a norm that passes.
+// Scales `whole` so that its largest coefficient with no null axis is one. The norm is taken before
+// rounding, since adding up thousands of rounded terms could give too strong a boost one that
+// passes.
 fn Algebra.rounded_versor(self, whole: Multivector<Integer>) -> Versor<S>
     fails MotionError | VersorError | S.Failure {
   size = whole.largest_up_to(0)
   squared_norm = rounded_quotient<S>(whole.scalar_product(whole.reversed()), size.times(size))
-  if squared_norm.is_negligible(S.one()) { fail :not_invertible }
+  check_norm(squared_norm, S.one())
   value = @converted(whole, amount => rounded_quotient<S>(amount, size))
   Versor { value, reverse: value.reversed(), squared_norm }
 }

@@ -26,7 +26,16 @@ fn Multivector.makes_long_sums(self) -> Bool {
     and not S.float_from_f64(F64(@terms.size).powi(2) * S.float_epsilon).is_negligible(S.one())
 }
 
-// The scalar part of a value times its reverse.
+// The scalar part of this value times its reverse.
+fn Multivector.squared_norm(self, reverse: Multivector<S>) -> S fails S.Failure {
+  claim if succeeds and S.is_integer {
+    result.as_int() == @exact().multiplied(:scalar, @metric(), reverse.exact()).at(0)
+  }
+
+  if not @has_many_floats() { return @scalar_product(reverse) }
+  S.float_from_f64(precise_squared_norm(@widened()))
+}
+
 fn precise_squared_norm(value: Multivector<Precise>) -> F64 {
   var sum = Precise(0.0)
   for term in value.up_to_null_axes(0).terms {

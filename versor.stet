@@ -80,7 +80,7 @@ pub fn Versor.new(value: Multivector<S>) -> Versor<S> fails VersorError | S.Fail
     reduced = reading.reduced_as_versor()
     if not reduced.acts_like_a_product_of_vectors() { continue }
     versor = Versor.from_reduced(reduced)
-    if versor.is_near_the_limit() and reading.is_past_the_limit() { fail :not_invertible }
+    if S.is_float { versor.recheck_as_given(reading) }
     return versor
   }
 
@@ -183,13 +183,7 @@ pub fn Versor.then(self, next: Versor<S>) -> Versor<S> fails VersorError | S.Fai
   joined = next.value.times_precisely(@value).without_cancelled(next.value, @value)
   chain =
     @flat_chain(next, joined) else Versor.from_reduced(joined.without_drift().reduced_as_versor())
-
-  // The links' norms multiply to the chain's, with nothing to cancel.
-  if chain.is_near_the_limit()
-      and is_negligible_in_scalar_product(@squared_norm.times(next.squared_norm), joined, joined) {
-    fail :not_invertible
-  }
-
+  if S.is_float { chain.recheck_by_links(self, next, joined) }
   chain
 }
 
@@ -218,26 +212,9 @@ fn Versor.from_reduced(take value: Multivector<S>) -> Versor<S> fails VersorErro
   }
 
   reverse = value.reversed()
-  squared_norm = if value.has_many_floats() {
-    S.float_from_f64(precise_squared_norm(value.widened()))
-  } else {
-    value.scalar_product(reverse)
-  }
-
-  if is_negligible_in_scalar_product(squared_norm, value, reverse) { fail :not_invertible }
+  squared_norm = value.squared_norm(reverse)
+  value.check_rounded_norm(squared_norm)
   Versor { value, reverse, squared_norm }
-}
-
-// Whether this is a boost of floats so strong that rounding its terms may have brought it within
-// the limit.
-fn Versor.is_near_the_limit(self) -> Bool {
-  S.is_float and @squared_norm.is_negligible(S.float_from_f64(100.0))
-}
-
-// Judges the strength of a versor of floats without rounding it.
-fn Multivector.is_past_the_limit(self) -> Bool {
-  squared_norm = precise_squared_norm(@up_to_null_axes(0).widened().reduced())
-  S.float_from_f64(squared_norm).is_negligible(S.one())
 }
 
 // Like `reduced`, but with floats it's the terms with no null axis that are brought near one. They
