@@ -104,7 +104,7 @@ fn Multivector.without_cancelled(
 ) -> Multivector<S> fails S.Failure {
   claim if succeeds and S.is_integer { identical(result, self) }
 
-  if S.is_exact or S.is_integer or S.is_float { return self }
+  if rounding_of<S>() != :unknown { return self }
   scale = a.largest().times(b.largest())
   if not @terms.any(term => term.coefficient.is_negligible(scale)) { return self }
   @map(term => {

@@ -52,7 +52,7 @@ pub fn Multivector.exponential(self) -> Multivector<S>
 fn Multivector.without_endless_specks(take self) -> Multivector<S> fails S.Failure {
   claim if succeeds and S.is_integer { identical(result, self) }
 
-  if S.is_exact or S.is_integer { return self }
+  if rounding_of<S>() == :exact { return self }
   clean = @without_specks()
   if clean.terms.size == @terms.size or clean.without_scalar().is_zero() { return self }
   _ = @without_scalar().powers() catch MotionError(_) { return clean }

@@ -16,7 +16,7 @@ fn Versor.flat_chain(self, next: Versor<S>, product: Multivector<S>) -> Versor<S
     fails VersorError | S.Failure {
   claim if succeeds and S.is_integer { result is none }
 
-  if not S.is_float or S.is_integer { return none }
+  if rounding_of<S>() != :float { return none }
   if basis.grade(@touched_axes() | next.touched_axes()) <= few_axes { return none }
 
   // If the links cancel exactly, there's no rounding to remember.

@@ -7,7 +7,7 @@ part of multivector
 const few_terms = 32
 
 fn Multivector.has_many_floats(self) -> Bool {
-  S.is_float and not S.is_integer and @terms.size > few_terms and @uses_many_axes()
+  rounding_of<S>() == :float and @terms.size > few_terms and @uses_many_axes()
 }
 
 fn Multivector.uses_many_axes(self) -> Bool { basis.grade(@used_axes()) > few_axes }

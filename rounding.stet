@@ -10,6 +10,17 @@
 
 part of multivector
 
+// How a scalar type rounds. One that's `:unknown` is a user's own, or `Precise`. It may round, but
+// has none of Scalar's members for floats.
+type Rounding = exact | float | unknown
+
+// Every integer type is exact, and none is a float. But a claim that begins `if S.is_integer` is
+// proved for any S, whose constants might disagree. So code under such a claim asks this, which
+// tells the prover that integers never take a path for rounding.
+fn rounding_of<S: Scalar>() -> Rounding {
+  if S.is_exact or S.is_integer { :exact } else if S.is_float { :float } else { :unknown }
+}
+
 // How many of a number's last bits are noise.
 const noise_bits = 6
 
@@ -121,7 +132,7 @@ fn Multivector.is_noise_in_long_product(
 ) -> Bool fails S.Failure {
   claim if succeeds and S.is_integer { not result }
 
-  if S.is_exact or S.is_integer or a.terms.size <= few_terms { return false }
+  if rounding_of<S>() == :exact or a.terms.size <= few_terms { return false }
   pairs = a.up_to_null_axes(0).reduced().gross_product_at(0, b.up_to_null_axes(0).reduced())
   @terms.all(term => is_noise(term.coefficient, scale.times(pairs)))
 }

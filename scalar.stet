@@ -52,19 +52,24 @@ pub trait Scalar: Owned + Copy + Equal + Shown {
   // is quicker, and the package's claims about exact scalars cover it.
   const is_exact: Bool = false
 
-  // Only this package's proofs about integers use these two, so other types leave them out.
+  // Only this package's own integers give these two. Its claims about integers are stated with
+  // them, and its code skips work for integers: `inverse` tests one side, since the other is
+  // proved.
   const is_integer: Bool = false
   spec as_int(self) -> Int { 0 }
 
-  // Only this package's own scalars give these, for exponentials and logarithms. The functions take
-  // no `self`, so they can't clash with a method that a user's type already has.
+  // Only this package's own scalars give the rest. The functions take no `self`, so they can't
+  // clash with a method that a user's type already has.
   is_known_negative(_value: Self) -> Bool uses nothing { false }
+
+  // Its floats give these, for any work that needs roots, angles, extra digits or the size of their
+  // last bit.
   const is_float: Bool = false
   const float_epsilon: F64 = 0.0
   float_to_f64(_value: Self) -> F64 uses nothing { panic("it isn't a float") }
   float_from_f64(_value: F64) -> Self uses nothing { panic("it isn't a float") }
 
-  // Its integers and fractions also give these, for turns. A denominator is always positive.
+  // Its integers and fractions give these, for turns. A denominator is always positive.
   const has_big_ratio: Bool = false
 
   big_ratio_of(_value: Self) -> (Integer, Integer) uses nothing {

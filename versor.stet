@@ -100,7 +100,7 @@ pub fn Versor.apply(self, target: Multivector<S>) -> Multivector<S> fails NotWho
   }
 
   moved = @sandwich(target)
-  if S.is_exact or S.is_integer or moved.is_finite() { return moved }
+  if rounding_of<S>() == :exact or moved.is_finite() { return moved }
   @apply_at_a_smaller_size(target) else moved
 }
 
@@ -224,7 +224,7 @@ fn Multivector.reduced_as_versor(self) -> Multivector<S> fails S.Failure {
     result.is_in(@algebra) and @exact().is_multiple_of(result.exact())
   }
 
-  if S.is_exact or S.is_integer { return @reduced() }
+  if rounding_of<S>() == :exact { return @reduced() }
   scaled = @divided_by(@largest_up_to(0)) else return @reduced()
   if scaled.is_finite() { scaled } else { @reduced() }
 }
@@ -233,7 +233,7 @@ fn Multivector.reduced_as_versor(self) -> Multivector<S> fails S.Failure {
 fn Multivector.without_drift(take self) -> Multivector<S> fails S.Failure {
   claim if succeeds and S.is_integer { identical(result, self) }
 
-  if S.is_exact or S.is_integer { return self }
+  if rounding_of<S>() == :exact { return self }
   pivot = @up_to_null_axes(0).largest_term().blade
   if @has_parts_beyond(pivot) { @rebuilt_around(pivot) } else { self }
 }
