@@ -45,14 +45,3 @@ fn precise_squared_norm(value: Multivector<Precise>) -> F64 {
 
   sum.high
 }
-
-fn Versor.apply_precisely(self, target: Multivector<S>) -> Multivector<S> {
-  (wide, grades) = (target.widened(), target.grades())
-  half = @value.widened().times(if @is_reflection() { wide.involuted() } else { wide })
-
-  // The inner product has every pair of terms that makes a vector, and skips most of the others.
-  product: Product = if grades == [1] { :inner } else { :geometric }
-  moved = half.multiply(product, @reverse.widened()).select(grade => grades.has(grade))
-  squared_norm = Precise(S.float_to_f64(@squared_norm))
-  @value.algebra.narrowed(moved.divided_by(squared_norm) else panic("a versor's norm isn't zero"))
-}

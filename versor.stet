@@ -99,53 +99,32 @@ pub fn Versor.apply(self, target: Multivector<S>) -> Multivector<S> fails NotWho
     }
   }
 
-  moved = @sandwich(target)
-  if rounding_of<S>() == :exact or moved.is_finite() { return moved }
-  @apply_at_a_smaller_size(target) else moved
+  if rounding_of<S>() == :exact { @sandwich(target) } else { @rounded_apply(target) }
 }
 
-// A step may overflow though the answer fits. So this divides the target by 4, 16, 256 and so on,
-// which is exact until its smallest terms underflow.
-fn Versor.apply_at_a_smaller_size(self, target: Multivector<S>) -> Multivector<S>?
-    fails NotWhole | S.Failure {
-  var factor = S.one().plus(S.one())
-  while factor.times(factor).is_larger(factor) {
-    factor = factor.times(factor)
-    smaller = try target.divided_by(factor)
-    if not smaller.scaled(factor).minus(target).is_negligible_beside(target) { return none }
-    moved = @sandwich(smaller)
-    if moved.is_finite() { return moved.map(term => enlarged(term.coefficient, factor)) }
-  }
-
-  none
-}
-
-// A float that passes the largest one by only its last few bits is taken to fit.
-fn enlarged<S: Scalar>(amount: S, factor: S) -> S fails S.Failure {
-  product = amount.times(factor)
-  if not S.is_float or S.float_to_f64(product).is_finite() { return product }
-  amount.times(S.float_from_f64(1.0 - 32.0 * S.float_epsilon)).times(factor)
-}
-
-// Multiplies the target by this versor on one side, and by its inverse on the other.
-fn Versor.sandwich(self, target: Multivector<S>) -> Multivector<S> fails NotWhole | S.Failure {
-  claim if succeeds and S.is_integer and @is_sound() {
+// Multiplies the target by this versor on one side, and by its inverse on the other. The last
+// product may be a part of the geometric one, if that part has all of the answer.
+fn Versor.sandwich(
+  self,
+  target: Multivector<S>,
+  last_product: Product = :geometric,
+) -> Multivector<S> fails NotWhole | S.Failure {
+  claim if succeeds and S.is_integer and @is_sound() and last_product == :geometric {
     result.is_in(@value.algebra) and @exact().takes(target.exact(), result.exact())
   }
 
-  claim if fails NotWhole and S.is_integer and @is_sound() {
+  claim if fails NotWhole and S.is_integer and @is_sound() and last_product == :geometric {
     any blade: Blade {
       @exact().image_of(target.exact()).at(blade) % @squared_norm.as_int() != 0
     }
   }
 
-  if @value.has_many_floats() { return @apply_precisely(target) }
   half = if @is_reflection() { @value.times(target.involuted()) } else { @value.times(target) }
 
   // Any other grade would only be rounding error.
   grades = target.grades()
-  moved = half.times(@reverse).select(grade => grades.has(grade))
-  proof if S.is_integer and @is_sound() {
+  moved = half.multiply(last_product, @reverse).select(grade => grades.has(grade))
+  proof if S.is_integer and @is_sound() and last_product == :geometric {
     image = @exact().image_of(target.exact())
     prove every blade: Blade { grades.has(basis.grade(blade)) or image.at(blade) == 0 } by {
       if not grades.has(basis.grade(blade)) { @brings_no_grade(target, basis.grade(blade)) }
