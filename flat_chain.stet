@@ -14,9 +14,6 @@ const share_in_one_plane: F64 = 1e-4
 // but for rounding. In a few axes, the rounding has too few terms to matter.
 fn Versor.flat_chain(self, next: Versor<S>, product: Multivector<S>) -> Versor<S>?
     fails VersorError | S.Failure {
-  claim if succeeds and S.is_integer { result is none }
-
-  if rounding_of<S>() != :float { return none }
   if basis.grade(@touched_axes() | next.touched_axes()) <= few_axes { return none }
 
   // If the links cancel exactly, there's no rounding to remember.

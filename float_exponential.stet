@@ -109,12 +109,6 @@ fn exponential_by_squaring(area: Multivector<Precise>) -> Multivector<Precise> {
   as_precise_versor(sum)
 }
 
-// Takes out what rounding has added to a versor, and keeps its size and sign.
-fn as_precise_versor(take value: Multivector<Precise>) -> Multivector<Precise> {
-  pivot = value.up_to_null_axes(0).largest_term()
-  value.rebuilt_around(pivot.blade).scaled(pivot.coefficient)
-}
-
 // The size of the largest coefficient that turns or boosts, and doesn't translate.
 fn Multivector.largest_angle(self) -> F64 { S.float_to_f64(@largest_up_to(0)).abs() }
 

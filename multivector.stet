@@ -6,7 +6,7 @@
 pub module
 
 part algebra, products, grades, duals, division, rounding, cleanup, many_terms
-part inverse, versor, boost_limit, rounded_apply, flat_chain
+part inverse, versor, versor_check, boost_limit, rounded_apply, drift, flat_chain
 part outer_factors, geometric_factors
 part exponential, float_exponential, logarithm, float_logarithm, blend
 part turn, float_turn

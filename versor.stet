@@ -159,11 +159,16 @@ pub fn Versor.then(self, next: Versor<S>) -> Versor<S> fails VersorError | S.Fai
     dense.versors_reduce(@value.metric(), @value.whole(), product, result.value.exact())
   }
 
-  joined = next.value.times_precisely(@value).without_cancelled(next.value, @value)
-  chain =
-    @flat_chain(next, joined) else Versor.from_reduced(joined.without_drift().reduced_as_versor())
-  if S.is_float { chain.recheck_by_links(self, next, joined) }
-  chain
+  joined = next.value.times_precisely(@value)
+  match rounding_of<S>() {
+    :exact => Versor.from_reduced(joined.reduced_as_versor())
+    :float => {
+      chain = @flat_chain(next, joined) else Versor.from_drifted(joined)
+      chain.recheck_by_links(self, next, joined)
+      chain
+    }
+    :unknown => Versor.from_drifted(joined.without_cancelled(next.value, @value))
+  }
 }
 
 // Returns the versor that undoes this one.
@@ -206,77 +211,4 @@ fn Multivector.reduced_as_versor(self) -> Multivector<S> fails S.Failure {
   if rounding_of<S>() == :exact { return @reduced() }
   scaled = @divided_by(@largest_up_to(0)) else return @reduced()
   if scaled.is_finite() { scaled } else { @reduced() }
-}
-
-// Puts a rounded product of versors back in the form of one.
-fn Multivector.without_drift(take self) -> Multivector<S> fails S.Failure {
-  claim if succeeds and S.is_integer { identical(result, self) }
-
-  if rounding_of<S>() == :exact { return self }
-  pivot = @up_to_null_axes(0).largest_term().blade
-  if @has_parts_beyond(pivot) { @rebuilt_around(pivot) } else { self }
-}
-
-// Whether it would have a grade above two if the term `pivot` were made the scalar.
-fn Multivector.has_parts_beyond(self, pivot: Blade) -> Bool {
-  @terms.any(term => basis.grade(term.blade ^ pivot) > 2)
-}
-
-// In any signature, a versor whose scalar part is one is 1 + B + B^B / 2! + B^B^B / 3! and so on,
-// where B is its part of grade two. So this makes the term `pivot` the scalar, and works out the
-// higher parts afresh. That term ends up with a coefficient of one.
-fn Multivector.rebuilt_around(take self, pivot: Blade) -> Multivector<S> fails S.Failure {
-  proved require basis.is_within(pivot, @algebra.whole())
-
-  axes = @algebra.unit(pivot)
-  area = @area_beside(axes) else return self
-  var sum = @algebra.one().plus(area), power = area, count = S.one()
-  while not power.is_negligible(S.one()) {
-    count = count.plus(S.one())
-    power = power.outer(area).divided_by(count) else return self
-    sum = sum.plus(power)
-  }
-
-  sum.times(axes)
-}
-
-// The part of grade two in this value times `axes`, once its scalar part is scaled to one.
-fn Multivector.area_beside(self, axes: Multivector<S>) -> Multivector<S>? fails S.Failure {
-  shifted = @times(axes)
-  shifted.grade(2).divided_by(shifted.scalar_part())
-}
-
-// The grades of a product of vectors are all even or all odd.
-fn parity(grade: Int) -> Int { grade % 2 }
-
-// Tests a value whose grades have one parity. A product of vectors gives a scalar when it's
-// multiplied by its reverse, and takes vectors to vectors.
-fn Multivector.acts_like_a_product_of_vectors(self) -> Bool fails S.Failure {
-  spec exact = @exact()
-  spec metric = @metric()
-  spec whole = @algebra.whole()
-
-  claim if succeeds and S.is_integer and result and exact.squared_norm(metric) != 0 {
-    exact.is_versor(metric, whole)
-  } by {
-    @stays_within()
-    dense.axes_tell_a_versor(metric, whole, exact)
-  }
-
-  reverse = @reversed()
-  error = @times_precisely(reverse).without_scalar()
-  if not error.is_negligible_in_product(self, reverse) { return false }
-  basis.axes_in(@algebra.whole()).all(axis => @takes_to_a_vector(axis, reverse))
-}
-
-fn Multivector.takes_to_a_vector(self, axis: Blade, reverse: Multivector<S>) -> Bool
-    fails S.Failure {
-  proved require basis.is_within(axis, @algebra.whole())
-
-  claim if succeeds and S.is_integer and result and reverse.exact() == @exact().reversed() {
-    @exact().around(@metric(), dense.term(1, axis)).has_grade(1)
-  }
-
-  moved = @times(@algebra.unit(axis)).times_precisely(reverse)
-  moved.select(grade => grade != 1).is_negligible_in_product(self, reverse)
 }
