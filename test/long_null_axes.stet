@@ -3,6 +3,7 @@
 
 import multivector { Algebra, Multivector, Square }
 import random
+import ../tests/accuracy { largest, promised_error }
 
 const names: [Str; 6] = ["a", "b", "c", "d", "e", "f"]
 
@@ -40,14 +41,10 @@ fn draw_mixed_product(edit rng: random.Rng) -> Multivector<F64> {
   product
 }
 
-fn largest(value: Multivector<F64>) -> F64 {
-  value.components().map(part => part.coefficient.abs()).max() else 0.0
-}
-
 fn has_factors(value: Multivector<F64>) -> Bool {
   factors = value.geometric_factors() else return false
   factors.vectors.all(vector => vector.grades() == [1])
-    and largest(factors.product(value.algebra).minus(value)) <= 1e-10 * largest(value)
+    and largest(factors.product(value.algebra).minus(value)) <= promised_error * largest(value)
 }
 
 fn main() -> u8 {

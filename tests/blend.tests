@@ -1,9 +1,10 @@
 import multivector { Algebra, Multivector, NotWhole, Versor }
 import random
 import multivector/fraction { Fraction }
-import ./motions {
-  error_of_multiple, promised_error, promised_f32_error, rigid, rounds_to, sum, to_f32, to_f64,
-}
+import ./accuracy { error_of_multiple, promised_error, promised_f32_error }
+import ./conversions { to_f32, to_f64 }
+import ./motions
+import ./notation { rigid, rounds_to, sum }
 import ./samples
 
 fn draw_pose(space: Algebra<F64>, mirrors: Size, length: F64, edit rng: random.Rng) -> Versor<F64> {

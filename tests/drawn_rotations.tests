@@ -4,7 +4,9 @@
 import multivector { Multivector }
 import random
 import multivector/scalar { Scalar }
-import ./motions { error, largest, promised_error, promised_f32_error, rounded, to_f64 }
+import ./accuracy { error, largest, promised_error, promised_f32_error }
+import ./conversions { rounded, to_f64 }
+import ./motions
 import ./samples
 import ./wide_samples { euclidean, vector_of }
 

@@ -3,9 +3,8 @@
 
 import multivector { Algebra, Multivector, Versor }
 import random
+import ./accuracy { largest, null_count, promised_error }
 import ./samples { Coordinates, Signature, Sum }
-
-const promised_error = 1e-10
 
 // A stray term's axes as bits, and its size in hundredths of the promised error.
 type Percent = Int where -99 <= it <= 99
@@ -26,14 +25,6 @@ fn vectors(space: Algebra<F64>, rows: [Coordinates], stretch: Stretch) -> List<M
       F64(row[at]) * if space.axes()[at].square == :zero { stretch.null } else { 1.0 }
     }))
   })
-}
-
-fn largest(value: Multivector<F64>) -> F64 {
-  value.components().map(part => part.coefficient.abs()).max() else 0.0
-}
-
-fn null_count(space: Algebra<F64>, axes: [Text]) -> Int {
-  space.axes().count(axis => axis.square == :zero and axes.has(axis.name))
 }
 
 // Returns a term on these axes that's `share` of the largest term with no more null axes. It's zero

@@ -5,7 +5,9 @@ import multivector { Multivector, Square, Versor }
 import random
 import multivector/fraction { Fraction }
 import multivector/scalar { Scalar }
-import ./motions { converted, error, error_of_multiple, to_f32, to_f64 }
+import ./accuracy { error, error_of_multiple, promised_error, promised_f32_error }
+import ./conversions { converted, to_f32, to_f64 }
+import ./motions
 import ./samples
 
 fn to_fraction(number: F64) -> Fraction {
@@ -93,7 +95,7 @@ test "a 64-bit turn is the model's, at any length" (seed: u64) {
   // Nearly opposite planes meet far away. Adding the turn to both sides makes the error relative to
   // that distance, which is the largest number involved.
   image = b.scaled((a.scalar_product(a) / b.scalar_product(b)).sqrt())
-  allowed = max(motions.promised_error, 1e-14 * strength_of(expected))
+  allowed = max(promised_error, 1e-14 * strength_of(expected))
   expect error(turn.apply(a).plus(turn.value), image.plus(turn.value)) <= allowed
 
   expect error_of_multiple(in_two_halves(turn), expected) <= allowed
@@ -112,5 +114,5 @@ test "a 32-bit turn is the model's, at any length" (seed: u64) {
   turn = from.turn_to(to)
   expect error_of_multiple(to_f64(turn.value), expected) <= 2e-7
   expect error_of_multiple(to_f64(in_two_halves(turn)), expected)
-    <= max(motions.promised_f32_error, 1e-5 * strength_of(expected))
+    <= max(promised_f32_error, 1e-5 * strength_of(expected))
 }

@@ -4,7 +4,8 @@ import random
 import multivector/fraction { Fraction }
 import multivector/scalar { Overflow, Scalar }
 import ./modular { Mod5 }
-import ./motions { rigid, sum }
+import ./motions
+import ./notation { rigid, sum }
 import ./samples { Coordinates, Signature }
 import ./wide_samples
 

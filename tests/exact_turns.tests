@@ -2,7 +2,7 @@ import big { Integer }
 import multivector { Algebra, Multivector, Square, Versor }
 import multivector/fraction { Fraction }
 import multivector/scalar { Overflow, Scalar }
-import ./motions { mixed, sum }
+import ./notation { mixed, sum }
 import ./samples { Coordinates, Signature }
 
 fn ints(terms: [(Int, Str)]) -> Multivector<Int> { sum(mixed<Int>(), terms) }

@@ -1,9 +1,10 @@
 import math { pi }
 import multivector { Algebra, Square, Versor }
 import random
-import ./motions {
-  error, promised_error, promised_f32_error, rigid, rounds_to, sum, to_f32, to_f64,
-}
+import ./accuracy { error, promised_error, promised_f32_error }
+import ./conversions { to_f32, to_f64 }
+import ./motions
+import ./notation { rigid, rounds_to, sum }
 import ./samples
 import ./wide_samples
 

@@ -1,7 +1,10 @@
 import multivector { Square, Versor }
 import random
 import multivector/scalar { Scalar }
-import ./motions { error, largest, mixed, promised_error, promised_f32_error, rounded, sum, to_f64 }
+import ./accuracy { error, largest, promised_error, promised_f32_error }
+import ./conversions { rounded, to_f64 }
+import ./motions
+import ./notation { mixed, sum }
 import ./samples { Signature }
 import ./wide_samples
 

@@ -4,7 +4,8 @@
 import multivector { Multivector, Square, Versor }
 import random
 import multivector/scalar { Scalar }
-import ./motions { error, promised_error, promised_f32_error, rounded, to_f32, to_f64 }
+import ./accuracy { error, promised_error, promised_f32_error }
+import ./conversions { rounded, to_f32, to_f64 }
 import ./samples
 import ./wide_samples { euclidean, plane, vector_of }
 

@@ -1,11 +1,11 @@
 import math { pi }
 import multivector { Algebra, Multivector, Square }
 import random
-import ./motions { error, mixed, promised_error, promised_f32_error, sum, to_f32, to_f64 }
+import ./accuracy { error, promised_error, promised_f32_error }
+import ./conversions { to_f32, to_f64 }
+import ./notation { floats, sum }
 import ./samples
 import ./wide_samples
-
-fn floats(terms: [(F64, Str)]) -> Multivector<F64> { sum(mixed<F64>(), terms) }
 
 fn along(axis: Str, length: F64 = 1.0) -> Multivector<F64> { floats([(length, axis)]) }
 

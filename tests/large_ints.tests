@@ -4,6 +4,7 @@
 import multivector { Algebra, Multivector, NotWhole, Versor }
 import multivector/fraction { Fraction }
 import multivector/scalar { Overflow, Scalar }
+import ./conversions { converted }
 import ./samples { Signature, Small, Sum }
 
 // These are where a number, its square or its cube stops fitting, in an Int or in a float.
@@ -38,13 +39,7 @@ fn value<S: Scalar>(space: Algebra<S>, sum: LargeSum, convert: fn(Int) -> S) -> 
 }
 
 fn as_fractions(value: Multivector<Int>) -> Multivector<Fraction> {
-  space = samples.with_squares<Fraction>(value.algebra.axes().map(axis => axis.square))
-  var total = space.zero()
-  for part in value.components() {
-    total = total.plus(space.term(Fraction(part.coefficient), part.axes.map(name => name[..])))
-  }
-
-  total
+  converted(value, n => Fraction(n))
 }
 
 fn is_whole(value: Multivector<Fraction>) -> Bool {

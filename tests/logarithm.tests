@@ -1,10 +1,10 @@
 import math { pi }
 import multivector { Algebra, Multivector, Square, Versor }
 import random
-import ./motions {
-  error, error_of_multiple, promised_error, promised_f32_error, rigid, rounds_to, sum, to_f32,
-  to_f64,
-}
+import ./accuracy { error, error_of_multiple, largest, promised_error, promised_f32_error }
+import ./conversions { to_f32, to_f64 }
+import ./motions
+import ./notation { rigid, rounds_to, sum }
 import ./samples { Coordinates, Signature, Sum }
 import ./wide_samples
 
@@ -117,7 +117,7 @@ test "a logarithm forgives the specks that applying does" (seed: u64) {
   var rng = random.new(seed)
   space = motions.draw_usual_space(edit rng)
   var value = motions.draw_known(space, 0.1, edit rng, draw_hard_angle).rotation
-  size = promised_error * motions.largest(value) * rng.float()
+  size = promised_error * largest(value) * rng.float()
   for _ in 0..rng.below(20) {
     axes = samples.value(space, Sum { terms: [(u8(rng.below(64)), 1)] })
     value = value.plus(axes.scaled(size * (rng.float() * 2.0 - 1.0)))
@@ -196,7 +196,7 @@ test "a strong boost costs a logarithm only as many digits as its strength has" 
   boost = space.term(6.0 * rng.float(), ["a", "b"]).exponential()
   near = motions.draw_known(space, 1.0, edit rng, draw_hard_angle).rotation
   far = motions.draw_mirror(space, 1.0, edit rng).apply(boost.apply(near))
-  strength = motions.largest(far).powi(2)
+  strength = largest(far).powi(2)
   area = far.logarithm() catch :not_invertible {
     expect strength > 0.999e10
     return

@@ -1,33 +1,10 @@
-// What the tests of exponentials, logarithms, blends and turns share.
+// Motions whose answers are known another way: by a schoolbook formula, or from how they were
+// drawn.
 
 import multivector { Algebra, Multivector, Square }
 import random
 import multivector/scalar { Scalar }
 import ./samples
-
-pub const promised_error = 1e-10
-pub const promised_f32_error = 1e-4
-
-pub fn rigid<S: Scalar>() -> Algebra<S> {
-  Algebra<S>.new([("x", :one), ("y", :one), ("z", :one), ("w", :zero)])
-}
-
-// x, y, z and u square to one, v, p and q to minus one, and w to zero.
-pub fn mixed<S: Scalar>() -> Algebra<S> {
-  positive = ["x", "y", "z", "u"].map(name => (name, Square.one))
-  negative = ["v", "p", "q"].map(name => (name, Square.minus_one))
-  Algebra<S>.new(positive + negative + [("w", Square.zero)])
-}
-
-// Adds up terms such as `(3, "x y")`.
-pub fn sum<S: Scalar>(space: Algebra<S>, terms: [(S, Str)]) -> Multivector<S> {
-  var total = space.zero()
-  for (coefficient, axes) in terms {
-    total = total.plus(space.term(coefficient, axes.words().list()))
-  }
-
-  total
-}
 
 // The first terms of the exponential's series, added up just as it's defined.
 pub fn series<S: Scalar>(area: Multivector<S>, length: Int) -> Multivector<S> {
@@ -44,66 +21,6 @@ pub fn series<S: Scalar>(area: Multivector<S>, length: Int) -> Multivector<S> {
 // Reflects a vector by the schoolbook formula.
 pub fn reflected(vector: Multivector<F64>, mirror: Multivector<F64>) -> Multivector<F64> {
   vector.minus(mirror.scaled(2.0 * vector.scalar_product(mirror) / mirror.scalar_product(mirror)))
-}
-
-pub fn largest(value: Multivector<F64>) -> F64 {
-  value.components().map(part => part.coefficient.abs()).max() else 0.0
-}
-
-// The worst difference in a term, beside the largest expected term that has no more null axes.
-pub fn error(found: Multivector<F64>, expected: Multivector<F64>) -> F64 {
-  space = expected.algebra
-  sizes = expected.components().map(part => (null_count(space, part.axes), part.coefficient.abs()))
-  errors = found.minus(expected).components().map(part => {
-    count = null_count(space, part.axes)
-    scale = sizes.filter(size => size.0 <= count).map(size => size.1).max() else 0.0
-    if part.coefficient.is_finite() { part.coefficient.abs() / scale } else { F64.infinity() }
-  })
-
-  errors.max() else 0.0
-}
-
-// The error once `found` is scaled to match the largest expected term that has no null axis.
-pub fn error_of_multiple(found: Multivector<F64>, expected: Multivector<F64>) -> F64 {
-  parts = expected.components().filter(part => null_count(expected.algebra, part.axes) == 0)
-  pivot = parts.max_by(part => part.coefficient.abs()) else panic("a motion has such a term")
-  error(
-    found.scaled(pivot.coefficient / found.coefficient(pivot.axes.map(name => name[..]))),
-    expected,
-  )
-}
-
-fn null_count(space: Algebra<F64>, axes: [Text]) -> Int {
-  space.axes().count(axis => axis.square == :zero and axes.has(axis.name))
-}
-
-// Whether a value has these terms, to seven places.
-pub fn rounds_to(value: Multivector<F64>, terms: [(F64, Str)]) -> Bool {
-  samples.is_close(value, sum(value.algebra, terms), 5e-8)
-}
-
-pub fn to_f32(value: Multivector<F64>) -> Multivector<F32> { converted(value, n => F32(n)) }
-
-// These two serve a test that's written once for both sizes of float.
-pub fn to_f64<S: Scalar>(value: Multivector<S>) -> Multivector<F64> {
-  converted(value, n => S.float_to_f64(n))
-}
-
-pub fn rounded<S: Scalar>(value: Multivector<F64>) -> Multivector<S> {
-  converted(value, n => S.float_from_f64(n))
-}
-
-pub fn converted<S: Scalar, T: Scalar>(
-  value: Multivector<S>,
-  convert: fn(S) -> T,
-) -> Multivector<T> {
-  space = Algebra<T>.new(value.algebra.axes().map(axis => (axis.name[..], axis.square)))
-  var total = space.zero()
-  for part in value.components() {
-    total = total.plus(space.term(convert(part.coefficient), part.axes.map(name => name[..])))
-  }
-
-  total
 }
 
 // Two to six axes that all square alike, but for at most one.

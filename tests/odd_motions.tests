@@ -4,7 +4,9 @@ import multivector { Algebra, Square, Versor }
 import random
 import multivector/fraction { Fraction }
 import multivector/scalar { Scalar }
-import ./motions { error_of_multiple, promised_error, rigid, sum }
+import ./accuracy { error_of_multiple, largest, promised_error }
+import ./motions
+import ./notation { rigid, sum }
 import ./samples
 import ./wide_samples
 
@@ -72,7 +74,7 @@ test "terms of very different sizes make a rotation that has a logarithm" (seed:
   expect rotation.scalar_product(rotation.reversed()).is_near(1.0, promised_error)
 
   // Long translations on two null axes multiply each other's rounding, so those may be refused.
-  may_refuse = squares.count(square => square == :zero) >= 2 and motions.largest(area) > 1e4
+  may_refuse = squares.count(square => square == :zero) >= 2 and largest(area) > 1e4
   logarithm = some(rotation.logarithm()) catch :logarithm_not_found { none }
   expect logarithm.map(found => error_of_multiple(found.exponential(), rotation) <= promised_error)
     else may_refuse

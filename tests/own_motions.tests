@@ -2,8 +2,11 @@
 
 import multivector { Multivector, Versor }
 import random
-import ./motions { converted, error, error_of_multiple, mixed, promised_error, sum }
-import ./own_turns { Rounded }
+import ./accuracy { error, error_of_multiple, promised_error }
+import ./conversions { converted }
+import ./motions
+import ./notation { floats, sum }
+import ./rounded_scalar { Rounded }
 import ./samples
 
 fn own(value: Multivector<F64>) -> Multivector<Rounded> {
@@ -13,8 +16,6 @@ fn own(value: Multivector<F64>) -> Multivector<Rounded> {
 fn plain(value: Multivector<Rounded>) -> Multivector<F64> {
   converted(value, number => number.value)
 }
-
-fn floats(terms: [(F64, Str)]) -> Multivector<F64> { sum(mixed<F64>(), terms) }
 
 fn halfway(first: Multivector<F64>, second: Multivector<F64>) -> Multivector<F64> {
   plain(Versor.new(own(first)).blend(Versor.new(own(second)), Rounded { value: 0.5 }).value)

@@ -1,26 +1,10 @@
 // Turns with a user's own scalars, which give no signs or square roots.
 
 import multivector { Algebra }
-import multivector/scalar { Scalar }
 import ./modular { Mod5 }
-import ./motions { mixed }
+import ./notation { mixed }
+import ./rounded_scalar { Rounded }
 import ./samples { Coordinates, Signature }
-
-pub data Rounded { value: F64 }
-
-pub Rounded is Scalar {
-  fn zero() -> Rounded { Rounded { value: 0.0 } }
-  fn one() -> Rounded { Rounded { value: 1.0 } }
-  fn plus(self, other: Rounded) -> Rounded { Rounded { value: @value + other.value } }
-  fn minus(self, other: Rounded) -> Rounded { Rounded { value: @value - other.value } }
-  fn times(self, other: Rounded) -> Rounded { Rounded { value: @value * other.value } }
-  fn is_larger(self, other: Rounded) -> Bool { @value.is_larger(other.value) }
-  fn is_negligible(self, scale: Rounded) -> Bool { @value.is_negligible(scale.value) }
-
-  fn divided_by(self, divisor: Rounded) -> (Rounded, Rounded) {
-    (Rounded { value: @value / divisor.value }, Rounded.zero())
-  }
-}
 
 test "a user's scalars turn a vector to another of its length" (
   signature: Signature,

@@ -3,9 +3,10 @@
 import multivector { Multivector, Square, Versor }
 import random
 import multivector/scalar { Scalar }
-import ./motions {
-  error, largest, promised_error, promised_f32_error, rounded, sum, to_f32, to_f64,
-}
+import ./accuracy { error, largest, promised_error, promised_f32_error }
+import ./conversions { rounded, to_f32, to_f64 }
+import ./motions
+import ./notation { sum }
 import ./wide_samples { vector_of }
 
 // Both are 1 on the axes that square to one, and `speed` on as many that square to minus one, but

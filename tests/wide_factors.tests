@@ -6,6 +6,7 @@ import multivector { Algebra, Multivector, Versor }
 import random
 import multivector/fraction { Fraction }
 import multivector/scalar { Scalar }
+import ./accuracy { largest, promised_error }
 import ./samples { Coordinates, Sum }
 import ./wide_samples
 
@@ -109,14 +110,10 @@ test "a product of vectors has exact factors" (seed: u64, rows: List<Coordinates
   expect rebuilt == value.scaled(factors.divisor)
 }
 
-fn largest(value: Multivector<F64>) -> F64 {
-  value.components().map(part => part.coefficient.abs()).max() else 0.0
-}
-
 // Expects an inverse that multiplies back to one, to within the promised error.
 fn expect_inverse(value: Multivector<F64>) {
   inverse = value.inverse() else panic("it has an inverse")
-  tolerance = 1e-10 * largest(value) * largest(inverse)
+  tolerance = promised_error * largest(value) * largest(inverse)
   expect samples.is_close(value.times(inverse), value.algebra.one(), tolerance)
 }
 
@@ -144,13 +141,17 @@ test "floats with a speck on the last axes are inverted, applied and factored" (
   speck = space.pseudoscalar().scaled(1e-15)
   if not blade.is_zero() {
     factors = spaces.widen(blade).plus(speck).outer_factors() else panic("a blade has factors")
-    expect samples.is_close(factors.product(space), spaces.widen(blade), 1e-10 * largest(blade))
+    expect samples.is_close(
+      factors.product(space),
+      spaces.widen(blade),
+      promised_error * largest(blade),
+    )
   }
 
   if product.is_zero() { return }
   value = spaces.widen(product).plus(speck)
   factors = value.geometric_factors() else panic("a product has factors")
-  expect samples.is_close(factors.product(space), value, 1e-10 * largest(value))
+  expect samples.is_close(factors.product(space), value, promised_error * largest(value))
 
   if product.inverse() is none { return }
   expect_inverse(spaces.widen(product))

@@ -1,7 +1,9 @@
 // Rotations of floats with hundreds of terms, where every axis squares to one.
 
 import multivector { Multivector }
-import ./motions { error, promised_f32_error, sum, to_f32, to_f64 }
+import ./accuracy { error, promised_f32_error }
+import ./conversions { to_f32, to_f64 }
+import ./notation { sum }
 import ./wide_samples { euclidean, plane, vector_of }
 
 // The product of 1 + 0.9 e0^e1, 1 + 0.9 e2^e3 and so on.
