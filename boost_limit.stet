@@ -42,7 +42,7 @@ fn Multivector.check_rounded_norm(self, squared_norm: S) fails VersorError | S.F
 // Scaling `given` to make this versor of floats rounded its terms, so this scales it precisely.
 fn Versor.recheck_as_given(self, given: Multivector<S>) fails VersorError | S.Failure {
   if not @is_near_the_limit() { return }
-  with_largest_of_one = given.up_to_null_axes(0).widened().reduced()
+  with_largest_of_one = given.body().widened().reduced()
   check_norm(S.float_from_f64(precise_squared_norm(with_largest_of_one)), S.one())
 }
 

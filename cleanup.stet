@@ -45,53 +45,6 @@ fn Multivector.times_without_noise(self, other: Multivector<S>) -> Multivector<S
   })
 }
 
-// For each set of null axes, the largest number in the making of `product`.
-fn Multivector.scales_of_product(
-  self,
-  other: Multivector<S>,
-  product: Multivector<S>,
-) -> Map<Blade, S> fails S.Failure {
-  var scales = product.largest_by_null_axes()
-  theirs = other.largest_by_null_axes()
-  for left, a in @largest_by_null_axes() {
-    for right, b in theirs {
-      if left & right == 0 { keep_larger(edit scales, left | right, a.times(b)) }
-    }
-  }
-
-  scales
-}
-
-// The largest coefficient for each set of null axes that some term has.
-fn Multivector.largest_by_null_axes(self) -> Map<Blade, S> {
-  var largest = Map<Blade, S>()
-  for term in @terms {
-    keep_larger(edit largest, term.blade & @algebra.metric.null, term.coefficient)
-  }
-
-  largest
-}
-
-fn keep_larger<S: Scalar>(edit largest: Map<Blade, S>, axes: Blade, amount: S) {
-  edit held = largest.get_or_insert(axes, amount)
-  if amount.is_larger(held) { held = amount }
-}
-
-// What one coefficient of the geometric product would come to, but for its sign, if nothing in its
-// sum cancelled.
-fn Multivector.gross_product_at(self, blade: Blade, other: Multivector<S>) -> S fails S.Failure {
-  var gross = S.zero()
-  for term in @terms {
-    partner = term.blade ^ blade
-    if term.blade & partner & @algebra.metric.null != 0 { continue }
-    amount = term.coefficient.times(other.at(partner))
-    (sum, difference) = (gross.plus(amount), gross.minus(amount))
-    gross = if difference.is_larger(sum) { difference } else { sum }
-  }
-
-  gross
-}
-
 // For a user's scalars that round, drops the terms of this product of `a` and `b` whose own sums
 // cancel to noise, so that a series ends where it would with fractions. Unlike
 // `times_without_noise`, it keeps a term that's small because its factors are. If it's lenient, a

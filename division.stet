@@ -1,5 +1,5 @@
-// Dividing by a scalar, and judging a value's size. With these, one algorithm can serve integers,
-// fractions and floats.
+// Dividing by a scalar, and dividing out a common factor. With these, one algorithm can serve
+// integers, fractions and floats.
 
 part of multivector
 
@@ -34,19 +34,6 @@ pub fn Multivector.divided_by(self, divisor: S) -> Multivector<S>? fails S.Failu
 
   @algebra.of(terms.without_zeros(quotients))
 }
-
-fn Multivector.largest_term(self) -> Term<S> {
-  claim basis.is_within(result.blade, @algebra.whole())
-
-  var largest = @terms.first() else return Term { blade: 0, coefficient: S.zero() }
-  for term in @terms {
-    if term.coefficient.is_larger(largest.coefficient) { largest = term }
-  }
-
-  largest
-}
-
-fn Multivector.largest(self) -> S { @largest_term().coefficient }
 
 // A greatest common divisor of the coefficients. If the scalars can always divide, any coefficient
 // is one, and this is the largest.
@@ -127,33 +114,4 @@ fn exact_quotient<S: Scalar>(dividend: S, divisor: S) -> S fails S.Failure {
   }
 
   dividend.divided_by(divisor).0
-}
-
-// Zero times an infinity or a NaN isn't zero.
-fn Multivector.is_finite(self) -> Bool fails S.Failure {
-  @terms.all(term => term.coefficient.times(S.zero()) == S.zero())
-}
-
-// The terms in which at most `count` of the axes square to zero.
-fn Multivector.up_to_null_axes(self, count: Int) -> Multivector<S> {
-  claim if count >= basis.grade(@algebra.metric.null) { identical(result.terms, @terms) }
-
-  @algebra.of(@terms.filter(term => @null_axes_of(term) <= count))
-}
-
-// The largest of those terms' coefficients. This doesn't copy them.
-fn Multivector.largest_up_to(self, count: Int) -> S {
-  var largest = S.zero()
-  for term in @terms {
-    if @null_axes_of(term) > count { continue }
-    if largest == S.zero() or term.coefficient.is_larger(largest) { largest = term.coefficient }
-  }
-
-  largest
-}
-
-fn Multivector.null_axes_of(self, term: Term<S>) -> Int {
-  claim 0 <= result <= basis.grade(@algebra.metric.null)
-
-  basis.grade(term.blade & @algebra.metric.null)
 }

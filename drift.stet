@@ -4,14 +4,14 @@ part of multivector
 
 // Puts a rounded product of versors back in the form of one.
 fn Versor.from_drifted(take product: Multivector<S>) -> Versor<S> fails VersorError | S.Failure {
-  pivot = product.up_to_null_axes(0).largest_term().blade
+  pivot = product.largest_body_term().blade
   repaired = if product.has_parts_beyond(pivot) { product.rebuilt_around(pivot) } else { product }
   Versor.from_reduced(repaired.reduced_as_versor())
 }
 
 // Takes out what rounding has added to a versor, and keeps its size and sign.
 fn as_precise_versor(take value: Multivector<Precise>) -> Multivector<Precise> {
-  pivot = value.up_to_null_axes(0).largest_term()
+  pivot = value.largest_body_term()
   value.rebuilt_around(pivot.blade).scaled(pivot.coefficient)
 }
 

@@ -68,8 +68,6 @@ fn Multivector.larger_terms(self, other: Multivector<S>) -> Multivector<S> fails
   mine.plus(other.filter(term => mine.at(term.blade) == S.zero()))
 }
 
-fn Multivector.largest_size(self) -> F64 { S.float_to_f64(@largest()).abs() }
-
 // Drops the grades above two, and works out grade two afresh as the plane of two of its vectors.
 // Otherwise a long chain's rounding would add up to a turn in a second plane.
 fn Multivector.flattened(self) -> Multivector<S> fails S.Failure {
@@ -78,13 +76,4 @@ fn Multivector.flattened(self) -> Multivector<S> fails S.Failure {
   [first, second] = basis.axes_in(pivot.blade) else return lower
   unit = area.strip(first).divided_by(pivot.coefficient) else panic("no term is zero")
   lower.plus(unit.outer(area.strip(second)))
-}
-
-// The terms that have this axis.
-fn Multivector.along(self, axis: Blade) -> Multivector<S> {
-  @filter(term => term.blade & axis != 0)
-}
-
-fn Multivector.filter(self, wanted: fn(Term<S>) -> Bool) -> Multivector<S> {
-  @algebra.of(@terms.filter(wanted))
 }

@@ -2,10 +2,6 @@
 
 part of multivector
 
-// The search for a logarithm takes this many axes. Beyond them, each speck on a new axis could
-// double the work, so specks are dropped.
-const few_axes = 6
-
 // Half of their angle, rounded up.
 const ten_revolutions: F64 = 32.0
 
@@ -111,45 +107,3 @@ fn exponential_by_squaring(area: Multivector<Precise>) -> Multivector<Precise> {
 
 // The size of the largest coefficient that turns or boosts, and doesn't translate.
 fn Multivector.largest_angle(self) -> F64 { S.float_to_f64(@largest_up_to(0)).abs() }
-
-fn Multivector.used_axes(self) -> Blade {
-  var used: Blade = 0
-  for term in @terms { used |= term.blade }
-  used
-}
-
-fn Multivector.widened(self) -> Multivector<Precise> {
-  Algebra<Precise>.like(@algebra).converted(self, amount => Precise(S.float_to_f64(amount)))
-}
-
-fn Algebra.narrowed(self, value: Multivector<Precise>) -> Multivector<S> {
-  @converted(value, amount => S.float_from_f64(amount.high))
-}
-
-fn Algebra.like<S: Scalar, T: Scalar>(other: Algebra<T>) -> Algebra<S> {
-  Algebra { declared: other.declared, metric: other.metric }
-}
-
-fn Algebra.converted<S: Scalar, T: Scalar, E>(
-  self,
-  value: Multivector<T>,
-  convert: fn(T) -> S fails E,
-) -> Multivector<S> fails E {
-  require value.algebra.dimension() == @dimension()
-
-  claim if succeeds { result.is_in(self) }
-  claim if succeeds and S.is_integer and every term in value.terms {
-    convert(term.coefficient) returns changed and changed.as_int() == term.coefficient.as_int()
-  } {
-    result.exact().matches(value.exact())
-  }
-
-  converted =
-    value.terms.map(term => Term { blade: term.blade, coefficient: convert(term.coefficient) })
-  proof {
-    terms.totals_are_coefficients(value.terms)
-    terms.totals_are_coefficients(converted)
-  }
-
-  @of(terms.without_zeros(converted))
-}

@@ -29,7 +29,7 @@ fn Versor.float_logarithm(self) -> Multivector<S> fails MotionError | VersorErro
 // may come out as zero. `then` takes the chain to have no higher parts, so this supplies them.
 // With two null axes, a missing term may be far more than rounding, so it stays missing.
 fn Versor.completed(self) -> Versor<S> fails VersorError | S.Failure {
-  pivot = @value.up_to_null_axes(0).largest_term().blade
+  pivot = @value.largest_body_term().blade
   null_axes = basis.grade(@value.used_axes() & @value.algebra.metric.null)
   if null_axes > 1 or @value.has_parts_beyond(pivot) { return self }
   Versor.from_reduced(@value.rebuilt_around(pivot))
@@ -37,7 +37,7 @@ fn Versor.completed(self) -> Versor<S> fails VersorError | S.Failure {
 
 // This allows the promised error, or else what a strong boost makes of the last few bits.
 fn Versor.is_near_a_multiple_of(self, other: Multivector<S>) -> Bool fails S.Failure {
-  pivot = @value.up_to_null_axes(0).largest_term()
+  pivot = @value.largest_body_term()
   unit = other.divided_by(other.at(pivot.blade)) else return false
   error = unit.scaled(pivot.coefficient).minus(@value)
   if error.is_negligible_beside(@value) { return true }
@@ -48,7 +48,7 @@ fn Versor.is_near_a_multiple_of(self, other: Multivector<S>) -> Bool fails S.Fai
 
 // How much a boost magnifies rounding, counting each term that has no null axis.
 fn Versor.total_strength(self) -> F64 {
-  squares = @value.up_to_null_axes(0).terms.sum(term => S.float_to_f64(term.coefficient).powi(2))
+  squares = @value.body().terms.sum(term => S.float_to_f64(term.coefficient).powi(2))
   squares / S.float_to_f64(@squared_norm)
 }
 
@@ -112,7 +112,7 @@ fn plane_among_half_turns(rotation: Multivector<Precise>) -> Multivector<Precise
   for at, grade in reverse grades {
     if grade < 4 or sizes[..at].sum() >= half_turn_margin * sizes[at] { continue }
     blade = rotation.grade(grade)
-    pivot = blade.up_to_null_axes(0).largest_term().blade
+    pivot = blade.largest_body_term().blade
     axes = basis.axes_in(pivot)
 
     // The part is only nearly a blade, so this takes two of its vectors to get a true plane.

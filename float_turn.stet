@@ -11,7 +11,7 @@ const spare_bits = 32
 fn float_turn<S: Scalar>(from: Multivector<S>, to: Multivector<S>) -> Versor<S>
     fails TurnError | MotionError | VersorError | S.Failure {
   // In these three cases, the exact answer would be a large motion made of the caller's rounding.
-  (from_body, to_body) = (from.up_to_null_axes(0), to.up_to_null_axes(0))
+  (from_body, to_body) = (from.body(), to.body())
   if from.points_along(to.negated()) { fail :opposite }
   if from_body.is_nearly_null() and to_body.is_nearly_null() and from.points_along(to) {
     return Versor.from_reduced(from.algebra.one())

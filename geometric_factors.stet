@@ -86,7 +86,7 @@ fn Multivector.mirrors_of_null_turns(self) -> List<Multivector<S>>? fails S.Fail
   if S.is_exact { return none }
   null = @algebra.whole() & @algebra.metric.null
   x = @algebra.unit(try basis.axes_in(@algebra.whole() & ~null).first())
-  area = try @area_beside(@algebra.unit(@up_to_null_axes(0).largest_term().blade))
+  area = try @area_beside(@algebra.unit(@largest_body_term().blade))
   var turns = area.minus(area.up_to_null_axes(1)), mirrors = List<Multivector<S>>()
   for axis in basis.axes_in(null) {
     (m, n) = (turns.strip(axis), @algebra.unit(axis))

@@ -38,6 +38,8 @@ pub fn Multivector.odd_part(self) -> Multivector<S> {
   @select(grade => grade % 2 == 1)
 }
 
+fn Multivector.without_scalar(self) -> Multivector<S> { @select(grade => grade > 0) }
+
 // Returns the grades whose parts aren't zero, lowest first.
 pub fn Multivector.grades(self) -> List<Int> {
   claim every grade: Int {

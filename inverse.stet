@@ -37,8 +37,6 @@ fn Multivector.undoes(self, other: Multivector<S>) -> Bool fails S.Failure {
     and not is_negligible_in_scalar_product(S.one(), self, other)
 }
 
-fn Multivector.without_scalar(self) -> Multivector<S> { @select(grade => grade > 0) }
-
 // A value near the largest float would overflow in its product, though its inverse may fit.
 fn Multivector.quick_inverse(self) -> Multivector<S>? fails S.Failure {
   size = @largest_up_to(0)
@@ -73,7 +71,7 @@ fn Multivector.is_nearly_a_scalar(self) -> Bool {
 // brings them back by Newton's method. Each step squares the error, which doubles the number of
 // null axes in its terms until none can be left.
 fn Multivector.inverse_by_elimination(self) -> Multivector<S>? fails S.Failure {
-  body = @up_to_null_axes(0)
+  body = @body()
   if body.has_many_floats() and body.reduced().cancels_its_reverse() { return none }
   multiple = try body.reduced().find_scalar_multiple()
   unscaled = try multiple.cofactor.divided_by(multiple.product.scalar_part())

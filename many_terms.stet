@@ -10,8 +10,6 @@ fn Multivector.has_many_floats(self) -> Bool {
   rounding_of<S>() == :float and @terms.size > few_terms and @uses_many_axes()
 }
 
-fn Multivector.uses_many_axes(self) -> Bool { basis.grade(@used_axes()) > few_axes }
-
 // The geometric product, with each long sum of floats rounded only once.
 fn Multivector.times_precisely(self, other: Multivector<S>) -> Multivector<S> fails S.Failure {
   claim if succeeds and S.is_integer { result.is_product(:geometric, self, other) }
@@ -38,7 +36,7 @@ fn Multivector.squared_norm(self, reverse: Multivector<S>) -> S fails S.Failure 
 
 fn precise_squared_norm(value: Multivector<Precise>) -> F64 {
   var sum = Precise(0.0)
-  for term in value.up_to_null_axes(0).terms {
+  for term in value.body().terms {
     square = term.coefficient.times(term.coefficient)
     sum = sum.plus(square.negated_if(basis.is_odd(term.blade & value.algebra.metric.negative)))
   }

@@ -5,9 +5,10 @@
 
 pub module
 
-part algebra, products, grades, duals, division, rounding, cleanup, many_terms
-part inverse, versor, versor_check, boost_limit, rounded_apply, drift, flat_chain
-part outer_factors, geometric_factors
+part algebra, products, grades, duals, division
+part axes, sizes, conversion, rounding, cleanup, many_terms
+part inverse, outer_factors, geometric_factors
+part versor, versor_check, boost_limit, rounded_apply, drift, flat_chain
 part exponential, float_exponential, logarithm, float_logarithm, blend
 part turn, float_turn
 
@@ -136,6 +137,10 @@ pub fn Multivector.scaled(self, factor: S) -> Multivector<S> fails S.Failure {
 }
 
 fn Multivector.at(self, blade: Blade) -> S { terms.coefficient_of(@terms, blade) }
+
+fn Multivector.filter(self, wanted: fn(Term<S>) -> Bool) -> Multivector<S> {
+  @algebra.of(@terms.filter(wanted))
+}
 
 // Gives each term a new coefficient, and drops those that become zero.
 fn Multivector.map(self, change: fn(Term<S>) -> S fails S.Failure) -> Multivector<S>

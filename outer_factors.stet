@@ -92,29 +92,6 @@ fn Multivector.spanning_vectors(self, pivot: Blade, scale: S) -> List<Multivecto
   vectors
 }
 
-// Takes `axes` off the end of the terms that have them all, and drops the other terms. What that
-// leaves of a blade is a smaller blade that lies in it.
-fn Multivector.strip(self, axes: Blade) -> Multivector<S> fails S.Failure {
-  var found = List<Term<S>>()
-  for at, term in @terms {
-    invariant terms.is_ordered(found), terms.is_within(found, @algebra.whole())
-    invariant every earlier in found {
-      every i in at..@terms.size { earlier.blade + Int(axes) < @terms[i].blade }
-    }
-
-    if term.blade & axes != axes { continue }
-    blade = term.blade ^ axes
-    proof basis.axes_come_off(axes, term.blade)
-    prove basis.is_within(blade, @algebra.whole())
-    found.push(Term {
-      blade,
-      coefficient: term.coefficient.negated_if(basis.outer_sign(blade, axes) < 0),
-    })
-  }
-
-  @algebra.of(found)
-}
-
 // Runs Euclid's algorithm on the blade's vectors, to find one whose coordinate on `axis` divides
 // all of theirs. If the scalars can always divide, the first will do. `later` has the vectors that
 // were found for the pivot's later axes. Subtracting those changes no product, and keeps integers

@@ -18,11 +18,6 @@ fn Versor.rounded_sandwich(self, target: Multivector<S>) -> Multivector<S>
   @value.algebra.narrowed(@widened().sandwich(target.widened(), last_product))
 }
 
-fn Versor.widened(self) -> Versor<Precise> {
-  squared_norm = Precise(S.float_to_f64(@squared_norm))
-  Versor { value: @value.widened(), reverse: @reverse.widened(), squared_norm }
-}
-
 // A step may overflow though the answer fits. So this divides the target by 4, 16, 256 and so on,
 // which is exact until its smallest terms underflow.
 fn Versor.apply_at_a_smaller_size(self, target: Multivector<S>) -> Multivector<S>?

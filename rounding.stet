@@ -133,7 +133,7 @@ fn Multivector.is_noise_in_long_product(
   claim if succeeds and S.is_integer { not result }
 
   if rounding_of<S>() == :exact or a.terms.size <= few_terms { return false }
-  pairs = a.up_to_null_axes(0).reduced().gross_product_at(0, b.up_to_null_axes(0).reduced())
+  pairs = a.body().reduced().gross_product_at(0, b.body().reduced())
   @terms.all(term => is_noise(term.coefficient, scale.times(pairs)))
 }
 

@@ -1,7 +1,9 @@
 // Floats of about 32 digits, each held as the sum of two F64s ("double-double" arithmetic).
 //
-// Exponentials and logarithms are worked out in these and rounded once. Telling two planes apart
-// near a half turn costs half of the digits, and a strong boost can cost as many.
+// Work that would cost a float too many digits is done in these, and rounded once: exponentials,
+// logarithms, the long sums of values with many terms, and the norm of a boost near the limit.
+// Telling two planes apart near a half turn costs half of the digits, and a strong boost can cost
+// as many.
 
 import ../scalar { Scalar }
 
