@@ -106,6 +106,11 @@ pub fn ints_associate(a: Multivector<Int>, b: Multivector<Int>, c: Multivector<I
   claim if succeeds { result }
 
   (geometric, outer) = (geometric_both_ways(a, b, c), outer_both_ways(a, b, c))
+  proof {
+    same_ints_are_equal(geometric.0, geometric.1)
+    same_ints_are_equal(outer.0, outer.1)
+  }
+
   geometric.0 == geometric.1 and outer.0 == outer.1
 }
 
@@ -117,10 +122,9 @@ pub fn big_integers_associate(
   claim result
 
   (geometric, outer) = (geometric_both_ways(a, b, c), outer_both_ways(a, b, c))
-  prove every m: Integer {
-    every n: Integer { (m == n) == (m.value() == n.value()) }
-  } by {
-    m.equals_by_value(n)
+  proof {
+    same_big_integers_are_equal(geometric.0, geometric.1)
+    same_big_integers_are_equal(outer.0, outer.1)
   }
 
   geometric.0 == geometric.1 and outer.0 == outer.1
@@ -131,7 +135,7 @@ fn geometric_both_ways<S: Scalar>(
   b: Multivector<S>,
   c: Multivector<S>,
 ) -> (Multivector<S>, Multivector<S>) {
-  claim if succeeds and S.is_integer { are_alike(result.0, result.1) }
+  claim if succeeds and S.is_integer { is_same(result.0, result.1) }
 
   (ab, bc) = (a.times(b), b.times(c))
   (ab_c, a_bc) = (ab.times(c), a.times(bc))
@@ -157,7 +161,7 @@ fn outer_both_ways<S: Scalar>(
   b: Multivector<S>,
   c: Multivector<S>,
 ) -> (Multivector<S>, Multivector<S>) {
-  claim if succeeds and S.is_integer { are_alike(result.0, result.1) }
+  claim if succeeds and S.is_integer { is_same(result.0, result.1) }
 
   (ab, bc) = (a.outer(b), b.outer(c))
   (ab_c, a_bc) = (ab.outer(c), a.outer(bc))
@@ -176,10 +180,6 @@ fn outer_both_ways<S: Scalar>(
   }
 
   (ab_c, a_bc)
-}
-
-spec fn are_alike<S: Scalar>(a: Multivector<S>, b: Multivector<S>) -> Bool {
-  a.algebra == b.algebra and terms.have_same_terms(a.term_list(), b.term_list())
 }
 
 // The weights are only there to show that the vectors are dependent.

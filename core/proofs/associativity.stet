@@ -18,18 +18,8 @@ pub proof fn products_associate<S: Scalar>(
   require is_product(product, metric, a, b, ab), is_product(product, metric, ab, c, ab_c)
   require is_product(product, metric, b, c, bc), is_product(product, metric, a, bc, a_bc)
 
-  claim have_same_terms(ab_c, a_bc)
-
-  prove every blade: Blade { total_at(ab_c, blade) == total_at(a_bc, blade) } by {
+  claim every blade: Blade { total_at(ab_c, blade) == total_at(a_bc, blade) } by {
     totals_associate(product, metric, a, b, c, ab, bc, blade)
-  }
-
-  totals_decide_terms(ab_c, a_bc)
-}
-
-pub spec fn have_same_terms<S: Scalar>(a: [Term<S>], b: [Term<S>]) -> Bool {
-  a.size == b.size and every i in 0..a.size {
-    a[i].blade == b[i].blade and a[i].coefficient.as_int() == b[i].coefficient.as_int()
   }
 }
 
@@ -254,6 +244,12 @@ pub proof fn totals_decide_terms<S: Scalar>(a: [Term<S>], b: [Term<S>]) {
   }
 
   if a.size > 0 and b.size > 0 { totals_decide_terms(a[..a.size - 1], b[..b.size - 1]) }
+}
+
+spec fn have_same_terms<S: Scalar>(a: [Term<S>], b: [Term<S>]) -> Bool {
+  a.size == b.size and every i in 0..a.size {
+    a[i].blade == b[i].blade and a[i].coefficient.as_int() == b[i].coefficient.as_int()
+  }
 }
 
 proof fn last_term_is_highest<S: Scalar>(terms: [Term<S>]) {
