@@ -9,12 +9,13 @@ fn Versor.rounded_apply(self, target: Multivector<S>) -> Multivector<S> fails No
 }
 
 // With many floats, the sandwich is worked out in `Precise`, and rounded once.
-fn Versor.rounded_sandwich(self, target: Multivector<S>) -> Multivector<S>
+inline fn Versor.rounded_sandwich(self, target: Multivector<S>) -> Multivector<S>
     fails NotWhole | S.Failure {
   if not @value.has_many_floats() { return @sandwich(target) }
 
   // The inner product has every pair of terms that makes a vector, and skips most of the others.
-  last_product: Product = if target.grades() == [1] { :inner } else { :geometric }
+  is_vector = target.terms.all(term => basis.grade(term.blade) == 1)
+  last_product: Product = if is_vector { :inner } else { :geometric }
   @value.algebra.narrowed(@widened().sandwich(target.widened(), last_product))
 }
 

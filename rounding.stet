@@ -10,8 +10,8 @@
 
 part of multivector
 
-// How a scalar type rounds. One that's `:unknown` is a user's own, or `Precise`. It may round, but
-// has none of Scalar's members for floats.
+// How a scalar type rounds. It's `:unknown` for `Precise`, and for a user's own type that doesn't
+// say `is_exact`. Those may round, but have none of Scalar's members for floats.
 type Rounding = exact | float | unknown
 
 // Every integer type is exact, and none is a float. But a claim that begins `if S.is_integer` is
