@@ -41,6 +41,7 @@ fn Multivector.along(self, axis: Blade) -> Multivector<S> {
 fn Multivector.strip(self, axes: Blade) -> Multivector<S> fails S.Failure {
   var found = List<Term<S>>()
   for at, term in @terms {
+    // Taking the same axes off each term keeps them in order, so they need no sorting.
     invariant terms.is_ordered(found), terms.is_within(found, @algebra.whole())
     invariant every earlier in found {
       every i in at..@terms.size { earlier.blade + Int(axes) < @terms[i].blade }
